@@ -36,10 +36,18 @@ fn base(char: Char) -> u8 {
 
 pub fn is_letter(char: Char) -> Bool { base(char).is_letter() }
 
+pub fn is_capital(char: Char) -> Bool { base(char) is 'A'..='Z' }
+
 pub fn is_apostrophe(char: Char) -> Bool { char is '\'' | '’' }
 
 // What the two readings have to agree on: the letter in lower case, with no accent.
 pub fn plain(char: Char) -> u8 { base(char).lower_ascii() }
+
+pub fn bare_small(letter: Letter) -> Letter {
+  claim plain(result) == plain(letter)
+
+  Char(plain(letter))
+}
 
 // Returns none for a character that's neither a letter, a space nor punctuation.
 pub fn symbol_of(char: Char) -> Symbol? {

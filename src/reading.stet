@@ -1,5 +1,7 @@
 // One way to write a string of letters: with its own spaces, punctuation, accents and capitals.
-import ./alphabet { Letter, Mark, is_apostrophe, is_letter }
+import ./alphabet { Letter, Mark, is_apostrophe, is_capital, is_letter, plain }
+
+part lengths, typing
 
 // The letters from `start` up to but not including `end`.
 pub data Span { start: Size, end: Size }
@@ -28,14 +30,19 @@ pub fn Reading.parse(text: Str) -> Reading {
 
 pub fn Reading.size(self) -> Size { @letters.size }
 
+pub fn Reading.plain_letters(self) -> List<u8> { @letters.map(letter => plain(letter)) }
+
 // The phrase as it's written.
 pub fn Reading.chars(self) -> List<Char> {
+  claim result.filter(char => is_letter(char)) == @letters
   claim result == written(@letters, @gaps, @letters.size)
 
   var chars = List<Char>()
   chars.extend(@gaps[0])
   for at, letter in @letters {
     invariant chars == written(@letters, @gaps, at)
+
+    invariant chars.filter(char => is_letter(char)) == @letters[..at]
 
     chars.push(letter)
     chars.extend(@gaps[at + 1])
@@ -56,97 +63,3 @@ pub fn Reading.text(self) -> Text { alphabet.text_of(@chars()) }
 
 // Whether one word ends and another starts at this position.
 pub fn Reading.has_break(self, at: Int) -> Bool { 0 < at < @letters.size and @gaps[at].size > 0 }
-
-pub fn Reading.words(self) -> List<Span> {
-  claim every word in result { word.start < word.end <= @letters.size }
-  claim result.map(word => word.end - word.start) == counted_lengths(@chars())
-
-  var words = List<Span>()
-  proof marks_add_no_word([], @gaps[0])
-  for at in 0..@letters.size {
-    invariant (words.size == 0) == (at == 0) and (at == 0 or words[words.size - 1].end == at)
-    invariant every word in words { word.start < word.end <= at }
-    invariant words.map(word => word.end - word.start)
-      == counted_lengths(written(@letters, @gaps, at))
-
-    proof one_more_letter(@letters, @gaps, at)
-
-    if at == 0 or @has_break(at) {
-      words.push(Span { start: at, end: at + 1 })
-    } else {
-      words[words.size - 1].end = at + 1
-    }
-  }
-
-  words
-}
-
-// What a solver counts: the letters in each unbroken run of them.
-spec fn counted_lengths(chars: [Char]) -> [Int] {
-  last = chars.last() else return []
-  front = chars[..chars.size - 1]
-  lengths = counted_lengths(front)
-  if not is_letter(last) { return lengths }
-  if ends_in_letter(front) { with_longer_last(lengths) } else { lengths + [1] }
-}
-
-spec fn ends_in_letter(chars: [Char]) -> Bool { chars.last() is some(last) and is_letter(last) }
-
-spec fn with_longer_last(lengths: [Int]) -> [Int] {
-  last = lengths.last() else return []
-  lengths[..lengths.size - 1] + [last + 1]
-}
-
-proof fn marks_add_no_word(chars: [Char], marks: [Mark]) {
-  claim counted_lengths(chars + marks) == counted_lengths(chars)
-
-  if marks.size > 0 { marks_add_no_word(chars, marks[..marks.size - 1]) }
-}
-
-proof fn one_more_letter(letters: [Letter], gaps: [List<Mark>], at: Int) {
-  require 0 <= at < letters.size < gaps.size
-  claim counted_lengths(written(letters, gaps, at + 1))
-    == if at == 0 or gaps[at].size > 0 {
-      counted_lengths(written(letters, gaps, at)) + [1]
-    } else {
-      with_longer_last(counted_lengths(written(letters, gaps, at)))
-    }
-
-  marks_add_no_word(written(letters, gaps, at) + [letters[at]], gaps[at + 1])
-  if gaps[at].last() is some(mark) {
-    prove written(letters, gaps, at).last() == mark
-    prove not is_letter(mark)
-  }
-}
-
-// The word lengths as a puzzle magazine prints them, such as (1'5 2 4) for "L'amore di papà".
-pub fn Reading.printed_lengths(self) -> Text {
-  // **Exact lengths.** The numbers are those that a solver would count in the written phrase.
-  claim without_apostrophes(result) == "(" + listed(counted_lengths(@chars())) + ")"
-
-  words = @words()
-  spec lengths = words.map(word => word.end - word.start)
-  var text = "("
-  for index, word in words {
-    invariant without_apostrophes(text) == "(" + listed(lengths[..index])
-
-    if index > 0 {
-      text.push(if @gaps[word.start].any(mark => is_apostrophe(mark)) { '\'' } else { ' ' })
-    }
-
-    text.add_int(word.end - word.start)
-  }
-
-  text + ")"
-}
-
-spec fn without_apostrophes(text: [u8]) -> [u8] {
-  text.map(byte => if byte == '\'' { ' ' } else { byte })
-}
-
-// The numbers in decimal, with a space between each two.
-spec fn listed(numbers: [Int]) -> [u8] {
-  last = numbers.last() else return []
-  if numbers.size == 1 { return signed_decimal(last) }
-  listed(numbers[..numbers.size - 1]) + " " + signed_decimal(last)
-}

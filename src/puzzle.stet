@@ -1,0 +1,72 @@
+// Two readings of one string of letters. Every change to either goes through this module.
+import ./alphabet { Letter, Symbol, plain }
+import ./reading { Place, Reading }
+
+pub table Side | title: Str {
+  picture      | "picture reading"
+  solution     | "solution"
+}
+
+pub fn Side.other(self) -> Side {
+  if self is :picture { :solution } else { :picture }
+}
+
+// In the picture reading, small letters name the pictured things and capitals are added letters.
+pub type Puzzle { pub readonly picture: Reading, pub readonly solution: Reading }
+  // **Same letters.** The readings agree letter for letter, apart from accents and case.
+  claim @picture.plain_letters() == @solution.plain_letters()
+
+pub fn Puzzle.new() -> Puzzle { Puzzle { picture: Reading.new(), solution: Reading.new() } }
+
+pub fn Puzzle.reading(self, side: Side) -> read Reading {
+  if side is :picture { @picture } else { @solution }
+}
+
+// Types a symbol into one reading, and returns the place after it. A letter goes into the other
+// reading too.
+pub fn Puzzle.insert(edit self, side: Side, place: Place, symbol: Symbol) -> Place {
+  after = match side {
+    :picture => insert_in(edit @picture, edit @solution, place, symbol)
+    :solution => insert_in(edit @solution, edit @picture, place, symbol)
+  }
+
+  @picture.separate_capitals()
+  after
+}
+
+fn insert_in(edit own: Reading, edit other: Reading, place: Place, symbol: Symbol) -> Place {
+  proved require own.plain_letters() == other.plain_letters()
+  claim own.plain_letters() == other.plain_letters()
+
+  match symbol {
+    :mark(mark) => {
+      own.insert_mark(place, mark)
+      Place { ..place, offset: place.offset + 1 }
+    }
+    :letter(letter) => {
+      own.insert_letter(place, letter)
+      other.follow_insertion(place.gap, alphabet.bare_small(letter))
+      Place { gap: place.gap + 1 }
+    }
+  }
+}
+
+// Erases the character that follows this place, which mustn't be the end. A letter leaves the other
+// reading too.
+pub fn Puzzle.erase(edit self, side: Side, place: Place) {
+  match side {
+    :picture => erase_in(edit @picture, edit @solution, place)
+    :solution => erase_in(edit @solution, edit @picture, place)
+  }
+
+  @picture.separate_capitals()
+}
+
+fn erase_in(edit own: Reading, edit other: Reading, place: Place) {
+  proved require own.plain_letters() == other.plain_letters()
+  claim own.plain_letters() == other.plain_letters()
+
+  if place != own.end_of_gap(place.gap) { return own.remove_mark(place) }
+  own.remove_letter(place.gap)
+  other.follow_removal(place.gap)
+}

@@ -1,0 +1,91 @@
+// Changing a reading one character at a time.
+part of reading
+
+// Where a cursor stands: in a gap, after `offset` of its marks.
+pub data Place { gap: Size, offset: Size = 0 }
+
+pub fn Reading.has_place(self, place: Place) -> Bool {
+  place.gap < @gaps.size and place.offset <= @gaps[place.gap].size
+}
+
+pub fn Reading.end_of_gap(self, gap: Size) -> Place { Place { gap, offset: @gaps[gap].size } }
+
+// Returns the place one character to the left, or none at the start.
+pub fn Reading.place_before(self, place: Place) -> Place? {
+  if place.offset > 0 { return Place { ..place, offset: place.offset - 1 } }
+  if place.gap > 0 { @end_of_gap(place.gap - 1) } else { none }
+}
+
+// Returns the place one character to the right, or none at the end.
+pub fn Reading.place_after(self, place: Place) -> Place? {
+  if place != @end_of_gap(place.gap) { return Place { ..place, offset: place.offset + 1 } }
+  if place.gap < @letters.size { Place { gap: place.gap + 1 } } else { none }
+}
+
+pub fn Reading.insert_letter(edit self, place: Place, letter: Letter) {
+  require @has_place(place)
+  claim @letters == (old @letters)[..place.gap] + [letter] + (old @letters)[place.gap..]
+
+  marks_after = @gaps[place.gap].split_off(place.offset)
+  @gaps.insert(place.gap + 1, marks_after)
+  @letters.insert(place.gap, letter)
+}
+
+pub fn Reading.remove_letter(edit self, at: Size) {
+  require at < @letters.size
+  claim @letters == (old @letters).without(at)
+
+  @letters.remove(at)
+  marks_after = @gaps.remove(at + 1)
+  @gaps[at].append(marks_after)
+}
+
+pub fn Reading.insert_mark(edit self, place: Place, mark: Mark) {
+  require @has_place(place)
+  claim @letters == old @letters
+
+  @gaps[place.gap].insert(place.offset, mark)
+}
+
+// Removes the mark that follows this place.
+pub fn Reading.remove_mark(edit self, place: Place) {
+  claim @letters == old @letters
+
+  @gaps[place.gap].remove(place.offset)
+}
+
+// Takes in a letter that was typed in the other reading. It joins the word before it, if there is
+// one.
+pub fn Reading.follow_insertion(edit self, at: Size, letter: Letter) {
+  require at <= @letters.size
+  claim @letters == (old @letters)[..at] + [letter] + (old @letters)[at..]
+
+  @insert_letter(if at == 0 { @end_of_gap(at) } else { Place { gap: at } }, letter)
+}
+
+// Drops a letter that was erased in the other reading. If it was a whole word, one of its gaps goes
+// with it, so that stray spaces don't pile up where nobody is typing.
+pub fn Reading.follow_removal(edit self, at: Size) {
+  require at < @letters.size
+  claim @letters == (old @letters).without(at)
+
+  is_first = at == 0
+  is_last = at + 1 == @letters.size
+  if (is_first or @has_break(at)) and (is_last or @has_break(at + 1)) {
+    if is_last { @gaps[at].clear() }
+    if is_first or not is_last { @gaps[at + 1].clear() }
+  }
+
+  @remove_letter(at)
+}
+
+// Puts a space wherever a capital meets a small letter.
+pub fn Reading.separate_capitals(edit self) {
+  claim @letters == old @letters
+
+  for at in 1..@letters.size {
+    if is_capital(@letters[at - 1]) != is_capital(@letters[at]) and not @has_break(at) {
+      @insert_mark(Place { gap: at }, ' ')
+    }
+  }
+}
