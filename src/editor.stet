@@ -1,0 +1,57 @@
+// The state of the editor, and what the writer can do to it. It knows nothing about the screen.
+import ./alphabet
+import ./puzzle { Puzzle, Side }
+import ./reading { Place, Reading }
+
+pub type Editor {
+  pub readonly puzzle: Puzzle,
+  // The reading that's being typed in, and where.
+  pub readonly side: Side = :solution,
+  pub readonly cursor: Place,
+  // A message about the last thing that the writer did.
+  pub notice: Text = "",
+}
+
+pub fn Editor.new(take puzzle: Puzzle) -> Editor {
+  cursor = puzzle.solution.end_of_gap(puzzle.solution.size())
+  Editor { puzzle, cursor }
+}
+
+fn Editor.reading(self) -> read Reading { @puzzle.reading(@side) }
+
+// The cursor stays beside the same letter.
+pub fn Editor.switch_to(edit self, side: Side) {
+  if side == @side { return }
+  @side = side
+  @cursor = @reading().end_of_gap(@cursor.gap)
+}
+
+pub fn Editor.move_left(edit self) { @cursor = @reading().place_before(@cursor) else return }
+
+pub fn Editor.move_right(edit self) { @cursor = @reading().place_after(@cursor) else return }
+
+pub fn Editor.move_to_start(edit self) { @cursor = Place { gap: 0 } }
+
+pub fn Editor.move_to_end(edit self) { @cursor = @reading().end_of_gap(@reading().size()) }
+
+// Types all of the text, or none of it if it has a character that can't be in a rebus.
+pub fn Editor.type_text(edit self, text: Str) {
+  symbols = alphabet.symbols_of(text) catch e {
+    @notice = "{e}."
+    return
+  }
+
+  for symbol in symbols { @cursor = @puzzle.insert(@side, @cursor, symbol) }
+}
+
+pub fn Editor.erase_left(edit self) {
+  @cursor = @reading().place_before(@cursor) else return
+  @erase_right()
+}
+
+pub fn Editor.erase_right(edit self) {
+  if @reading().place_after(@cursor) is none { return }
+  before = @puzzle
+  @puzzle.erase(@side, @cursor)
+  if @puzzle == before { @notice = "That space stays, to keep added letters apart." }
+}
