@@ -41,7 +41,9 @@ pub fn Editor.type_text(edit self, text: Str) {
     return
   }
 
+  before = @puzzle
   for symbol in symbols { @cursor = @puzzle.insert(@side, @cursor, symbol) }
+  @finish_typing(before)
 }
 
 pub fn Editor.erase_left(edit self) {
@@ -53,5 +55,23 @@ pub fn Editor.erase_right(edit self) {
   if @reading().place_after(@cursor) is none { return }
   before = @puzzle
   @puzzle.erase(@side, @cursor)
-  if @puzzle == before { @notice = "That space stays, to keep added letters apart." }
+  if @puzzle == before {
+    @notice = "That space stays, to keep a pinned word or added letters apart."
+  }
+
+  @finish_typing(before)
+}
+
+fn Editor.finish_typing(edit self, before: Puzzle) {
+  for side in Side.all {
+    if @puzzle.reading(side).pins.size < before.reading(side).pins.size {
+      @notice = "You changed a pinned word of the {side.title}, so it's unpinned."
+    }
+  }
+}
+
+// Pins or unpins the word at the cursor.
+pub fn Editor.toggle_pin(edit self) {
+  word = @reading().word_at(@cursor) else return
+  @puzzle.toggle_pin(@side, word)
 }

@@ -1,6 +1,6 @@
 // Two readings of one string of letters. Every change to either goes through this module.
 import ./alphabet { Letter, Symbol, plain }
-import ./reading { Place, Reading }
+import ./reading { Place, Reading, Span }
 
 pub table Side | title: Str {
   picture      | "picture reading"
@@ -69,4 +69,11 @@ fn erase_in(edit own: Reading, edit other: Reading, place: Place) {
   if place != own.end_of_gap(place.gap) { return own.remove_mark(place) }
   own.remove_letter(place.gap)
   other.follow_removal(place.gap)
+}
+
+pub fn Puzzle.toggle_pin(edit self, side: Side, word: Span) {
+  match side {
+    :picture => @picture.toggle_pin(word)
+    :solution => @solution.toggle_pin(word)
+  }
 }

@@ -46,3 +46,47 @@ test "a word that's erased from the other reading leaves no stray space" {
   puzzle.erase(:picture, Place { gap: at })
   expect puzzle.solution.text() == left
 }
+
+fn Puzzle.pinned(self, side: Side) -> List<Text> {
+  @reading(side).pins.map(pin => @reading(side).spelling(pin))
+}
+
+// The solution is "re di mare", with "di" pinned.
+fn with_a_pin() -> Puzzle {
+  var puzzle = typed(:solution, "re di mare")
+  puzzle.toggle_pin(:solution, Span { start: 2, end: 4 })
+  puzzle
+}
+
+test "a pin follows its word" {
+  var puzzle = with_a_pin()
+  puzzle.type_text(each(Side.all), Place { gap: 0 }, "to")
+  puzzle.erase(:picture, Place { gap: 3 })
+  puzzle.erase(:picture, Place { gap: 5 })
+  expect puzzle.solution.text() == "tor di are" and puzzle.pinned(:solution) == ["di"]
+}
+
+test "letters typed beside a pinned word don't join it" {
+  var puzzle = with_a_pin()
+  puzzle.type_text(each(Side.all), Place { gap: 4 }, "un")
+  puzzle.type_text(:solution, Place { gap: 2, offset: 1 }, "io")
+  puzzle.erase(:solution, Place { gap: 6 })
+  expect puzzle.solution.text() == "re io di un mare" and puzzle.pinned(:solution) == ["di"]
+}
+
+test "changing a pinned word unpins it" {
+  var puzzle = with_a_pin()
+  match each(0..3) {
+    0 => puzzle.type_text(each(Side.all), Place { gap: 3 }, "a")
+    1 => puzzle.type_text(:solution, Place { gap: 3 }, "'")
+    else => puzzle.erase(each(Side.all), Place { gap: 3 })
+  }
+
+  expect puzzle.solution.pins.is_empty()
+}
+
+test "a space in the other reading leaves a pin alone" {
+  var puzzle = with_a_pin()
+  puzzle.type_text(:picture, Place { gap: 3 }, " ")
+  expect puzzle.pinned(:solution) == ["di"]
+}

@@ -1,15 +1,20 @@
 // One way to write a string of letters: with its own spaces, punctuation, accents and capitals.
 import ./alphabet { Letter, Mark, is_apostrophe, is_capital, is_letter, plain }
 
-part lengths, typing
+part lengths, pins, typing
 
 // The letters from `start` up to but not including `end`.
 pub data Span { start: Size, end: Size }
 
 // `gaps[i]` has the marks that stand before letter i, and the last gap has those that end the
 // phrase. So a position means the same letter in both readings of a puzzle.
-pub type Reading { pub readonly letters: List<Letter>, pub readonly gaps: List<List<Mark>> }
+pub type Reading {
+  pub readonly letters: List<Letter>,
+  pub readonly gaps: List<List<Mark>>,
+  pub readonly pins: List<Span> = [],
+}
   claim @gaps.size == @letters.size + 1
+  claim every pin in @pins { is_word(@gaps, pin) }
 
 pub fn Reading.new() -> Reading { Reading { letters: [], gaps: [[]] } }
 
@@ -60,6 +65,10 @@ spec fn written(letters: [Letter], gaps: [List<Mark>], count: Int) -> [Char] {
 }
 
 pub fn Reading.text(self) -> Text { alphabet.text_of(@chars()) }
+
+pub fn Reading.spelling(self, word: Span) -> Text {
+  alphabet.text_of(@letters[word.start..word.end])
+}
 
 // Whether one word ends and another starts at this position.
 pub fn Reading.has_break(self, at: Int) -> Bool { 0 < at < @letters.size and @gaps[at].size > 0 }

@@ -29,15 +29,24 @@ pub fn Reading.insert_letter(edit self, place: Place, letter: Letter) {
   marks_after = @gaps[place.gap].split_off(place.offset)
   @gaps.insert(place.gap + 1, marks_after)
   @letters.insert(place.gap, letter)
+  @pins = @pins.filter_map(pin => after_insertion(pin, place.gap))
+  hold_pins(edit @gaps, edit @pins)
 }
 
 pub fn Reading.remove_letter(edit self, at: Size) {
   require at < @letters.size
   claim @letters == (old @letters).without(at)
 
+  @replace_with_gap(at, @gaps[at] + @gaps[at + 1])
+}
+
+// Puts one gap in place of a letter and the two gaps around it.
+fn Reading.replace_with_gap(edit self, at: Size, take gap: List<Mark>) {
   @letters.remove(at)
-  marks_after = @gaps.remove(at + 1)
-  @gaps[at].append(marks_after)
+  @gaps.remove(at + 1)
+  @gaps[at] = gap
+  @pins = @pins.filter_map(pin => after_removal(pin, at))
+  hold_pins(edit @gaps, edit @pins)
 }
 
 pub fn Reading.insert_mark(edit self, place: Place, mark: Mark) {
@@ -45,6 +54,7 @@ pub fn Reading.insert_mark(edit self, place: Place, mark: Mark) {
   claim @letters == old @letters
 
   @gaps[place.gap].insert(place.offset, mark)
+  hold_pins(edit @gaps, edit @pins)
 }
 
 // Removes the mark that follows this place.
@@ -52,10 +62,11 @@ pub fn Reading.remove_mark(edit self, place: Place) {
   claim @letters == old @letters
 
   @gaps[place.gap].remove(place.offset)
+  hold_pins(edit @gaps, edit @pins)
 }
 
 // Takes in a letter that was typed in the other reading. It joins the word before it, if there is
-// one.
+// one that isn't pinned.
 pub fn Reading.follow_insertion(edit self, at: Size, letter: Letter) {
   require at <= @letters.size
   claim @letters == (old @letters)[..at] + [letter] + (old @letters)[at..]
@@ -69,14 +80,9 @@ pub fn Reading.follow_removal(edit self, at: Size) {
   require at < @letters.size
   claim @letters == (old @letters).without(at)
 
-  is_first = at == 0
-  is_last = at + 1 == @letters.size
-  if (is_first or @has_break(at)) and (is_last or @has_break(at + 1)) {
-    if is_last { @gaps[at].clear() }
-    if is_first or not is_last { @gaps[at + 1].clear() }
-  }
-
-  @remove_letter(at)
+  if not is_word(@gaps, Span { start: at, end: at + 1 }) { return @remove_letter(at) }
+  if @letters.size == 1 { return @replace_with_gap(at, []) }
+  @replace_with_gap(at, if at + 1 == @letters.size { @gaps[at + 1] } else { @gaps[at] })
 }
 
 // Puts a space wherever a capital meets a small letter.

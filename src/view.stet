@@ -1,6 +1,6 @@
 // What the screen shows, and what each key does.
 import extra/term_ui as ui
-import extra/tui { Frame, Style }
+import extra/tui { Frame, Run, Style }
 import ./alphabet
 import ./editor { Editor }
 import ./puzzle { Side }
@@ -20,6 +20,7 @@ pub fn show(edit editor: Editor) {
   ui.panel("Rebus {editor.puzzle.solution.printed_lengths()}", padding: (1, 0), () => {
     reading_line(edit editor, :solution, "Solution")
     reading_line(edit editor, :picture, "Pictures")
+    if ui.is_pressed(:char('p'), mods: :ctrl, help: "pin") { editor.toggle_pin() }
   })
 
   ui.spacer()
@@ -65,8 +66,19 @@ fn draw_line(edit frame: Frame, editor: Editor, side: Side, is_focused: Bool) {
   place = if side == editor.side { editor.cursor } else { Place { gap: editor.cursor.gap } }
   column = column_of(reading, place)
   scroll = max(0, column + 1 + min(scroll_margin, frame.columns / 2) - frame.columns)
-  frame.put(-scroll, 0, reading.text(), Style {})
+  frame.put_row(-scroll, 0, styled_runs(reading))
   if is_focused { frame.cursor = (column - scroll, 0) }
+}
+
+fn styled_runs(reading: Reading) -> List<Run> {
+  var runs: List<Run> = [Run { text: alphabet.text_of(reading.gaps[0]) }]
+  for word in reading.words() {
+    style = Style { bold: reading.pins.has(word), underline: reading.pins.has(word) }
+    runs.push(Run { text: reading.spelling(word), style })
+    runs.push(Run { text: alphabet.text_of(reading.gaps[word.end]) })
+  }
+
+  runs
 }
 
 fn column_of(reading: Reading, place: Place) -> Int {

@@ -7,6 +7,7 @@ const home = "\x1b[H"
 const end = "\x1b[F"
 const delete = "\x1b[3~"
 const backspace = "\x7f"
+const pin = "\x10"
 
 type Desk { editor: Editor, session: ui.Session }
 
@@ -59,6 +60,22 @@ test "the space beside added letters can't be erased" {
   expect screen_after("\tREmo{left}{left}{backspace}").contains("That space stays")
 }
 
+fn underlined(frame: Frame) -> List<Text> {
+  frame.runs().flat_map(row => row.filter(run => run.style.underline).map(run => run.text))
+}
+
+test "Ctrl-P pins and unpins the word at the cursor" {
+  var desk = Desk.new()
+  expect underlined(desk.press("{pin}re di mare {pin}")) == ["mare"]
+  expect underlined(desk.press("{home}{right}{right}{pin}")) == ["re", "mare"]
+  expect underlined(desk.press("{right}{pin}{end}{pin}")) == ["re", "di"]
+}
+
+test "it says when an edit unpins a word" {
+  expect screen_after("mare{pin}\t{backspace}")
+    .contains("pinned word of the solution, so it's unpinned")
+}
+
 test "a long line scrolls to keep the cursor in view" {
   var desk = Desk.new(columns: 40)
   frame = desk.press("{"ab ".repeat(30)}fine")
@@ -85,6 +102,7 @@ const typing_keys: List<Text> = [
   end,
   delete,
   backspace,
+  pin,
 ]
 
 // The tests' own idea of a phrase's words, which shares nothing with the program's.

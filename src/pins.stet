@@ -1,0 +1,54 @@
+// Pinned words. A pin follows its word as the phrase is edited, until the word itself is changed.
+part of reading
+
+// Whether a word starts or ends at this position.
+fn is_edge(gaps: [List<Mark>], at: Size) -> Bool {
+  at < gaps.size and (at == 0 or at + 1 == gaps.size or gaps[at].size > 0)
+}
+
+// Whether the span is one whole word.
+pub fn is_word(gaps: [List<Mark>], span: Span) -> Bool {
+  span.start < span.end
+    and is_edge(gaps, span.start)
+    and is_edge(gaps, span.end)
+    and gaps[span.start + 1..span.end].all(gap => gap.is_empty())
+}
+
+// Returns the word that a cursor here is in or touches. From the middle of a gap, that's the next.
+pub fn Reading.word_at(self, place: Place) -> Span? {
+  words = @words()
+  words.first_where(word => word.end > place.gap or (word.end == place.gap and place.offset == 0))
+    else words.last()
+}
+
+pub fn Reading.toggle_pin(edit self, word: Span) {
+  require is_word(@gaps, word)
+  claim @letters == old @letters
+
+  if @pins.has(word) { @pins.retain(pin => pin != word) } else { @pins.push(word) }
+}
+
+// Returns where a pin goes when a letter is inserted, or none if the letter is inside it.
+fn after_insertion(pin: Span, at: Size) -> Span? {
+  if at <= pin.start { return Span { start: pin.start + 1, end: pin.end + 1 } }
+  if at >= pin.end { pin } else { none }
+}
+
+// Returns where a pin goes when a letter is removed, or none if the letter was one of its own.
+fn after_removal(pin: Span, at: Size) -> Span? {
+  if at < pin.start { return Span { start: pin.start - 1, end: pin.end - 1 } }
+  if at >= pin.end { pin } else { none }
+}
+
+// After an edit, keeps each pinned word apart from its neighbors, and unpins any that was split.
+fn hold_pins(edit gaps: List<List<Mark>>, edit pins: List<Span>) {
+  claim gaps.size == old gaps.size
+  claim every pin in pins { is_word(gaps, pin) }
+
+  for pin in pins {
+    if not is_edge(gaps, pin.start) { gaps[pin.start].push(' ') }
+    if not is_edge(gaps, pin.end) { gaps[pin.end].push(' ') }
+  }
+
+  pins.retain(pin => is_word(gaps, pin))
+}
