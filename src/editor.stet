@@ -1,9 +1,12 @@
 // The state of the editor, and what the writer can do to it. It knows nothing about the screen.
 import ./alphabet
+import ./lexicon { WordLists }
 import ./puzzle { Puzzle, Side }
 import ./reading { Place, Reading }
 
 pub type Editor {
+  // Frozen, because the editor is copied at each key and the lists may be large.
+  pub readonly lists: Frozen<WordLists>,
   pub readonly puzzle: Puzzle,
   // The reading that's being typed in, and where.
   pub readonly side: Side = :solution,
@@ -12,9 +15,16 @@ pub type Editor {
   pub notice: Text = "",
 }
 
-pub fn Editor.new(take puzzle: Puzzle) -> Editor {
+pub fn Editor.new(take puzzle: Puzzle, take lists: WordLists) -> Editor {
   cursor = puzzle.solution.end_of_gap(puzzle.solution.size())
-  Editor { puzzle, cursor }
+  words = lists.words.size().with_noun("word", "words")
+  pictures = lists.pictures.size().with_noun("picture", "pictures")
+  var notice = "Your lists have {words} and {pictures}."
+  if lists.skipped > 0 {
+    notice.add(" Left out: {lists.skipped.with_noun("entry", "entries")} not in A to Z.")
+  }
+
+  Editor { lists: Frozen.of(lists), puzzle, cursor, notice }
 }
 
 fn Editor.reading(self) -> read Reading { @puzzle.reading(@side) }

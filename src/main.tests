@@ -1,9 +1,10 @@
 // These tests run the real main on a fake terminal. Time is simulated, so waiting takes no time.
 import sockets { FakeSignals }
-import system { FakeEnv, FakeLog, FakeStdin, FakeStdout }
+import system { FakeDisk, FakeEnv, FakeLog, FakeStdin, FakeStdout }
 import unix { FakeTerminal }
 
 with Env = FakeEnv.new(),
+  Fs, Disk = FakeDisk.new(),
   Log = FakeLog.new(),
   Signals = FakeSignals.new(),
   Stdin = FakeStdin { input: [], stays_open: true },
@@ -35,4 +36,26 @@ test "the terminal is put back after SIGTERM" {
 test "it says so if there's no terminal" {
   Terminal.attached = false
   expect main() == 1 and Log.lines.any(line => line.contains("can't use the terminal"))
+}
+
+test "the writer's lists take the place of the starter lists" {
+  run_as_written()
+  Fs.files["a.txt"] = copy "uno due 3".bytes
+  Fs.files["b.txt"] = copy "tre".bytes
+  Fs.files["c.txt"] = copy "re".bytes
+  Env.arguments = ["-w", "a.txt", "--words", "b.txt", "--pictures", "c.txt"]
+  Stdin.after(1s, "\x11")
+  expect main() == 0
+  expect Stdout.out.contains("4 words and 1 picture. Left out: 1 entry")
+}
+
+test "a list that's missing or isn't UTF-8 is reported" {
+  Fs.files["latin1.txt"] = [0x63, 0xe8, 0x0a]
+  name = each("missing.txt", "latin1.txt")
+  Env.arguments = ["--words", name]
+  expect main() == 1 and Log.lines.any(line => line.contains("word list") and line.contains(name))
+}
+
+test "every entry of the starter lists can be used" {
+  expect WordLists.new([starter_words], [starter_pictures]).skipped == 0
 }

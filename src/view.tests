@@ -1,4 +1,5 @@
 // A Session runs the view with no terminal.
+import ./lexicon { WordLists }
 import ./puzzle { Puzzle }
 
 const left = "\x1b[D"
@@ -12,7 +13,8 @@ const pin = "\x10"
 type Desk { editor: Editor, session: ui.Session }
 
 fn Desk.new(columns: Int = 80, rows: Int = 24) -> Desk {
-  Desk { editor: Editor.new(Puzzle.new()), session: ui.Session.new((columns, rows)) }
+  lists = WordLists.new(["rosario romano di l' amore"], ["rosa rio oro mano re mare amo"])
+  Desk { editor: Editor.new(Puzzle.new(), lists), session: ui.Session.new((columns, rows)) }
 }
 
 fn Desk.press(edit self, keys: Str) -> Frame {

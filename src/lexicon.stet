@@ -1,0 +1,92 @@
+// The writer's word lists, indexed by plain letters.
+import unicode
+import ./alphabet { Letter, is_apostrophe, plain }
+import ./puzzle { Side }
+import ./reading { Reading, Span }
+
+pub type Ending =
+  | whole
+  | elided     // such as l' and dell', which run into a vowel or an h
+  | truncated  // such as po', which can stand anywhere
+
+pub data Word { letters: List<Letter>, ending: Ending = :whole }
+
+pub type Lexicon {
+  // Each list has the spellings of those letters, in the order that they were read.
+  spellings: Map<List<u8>, List<Word>> = Map(),
+  pub readonly longest: Size = 0,
+}
+  claim every key, words in @spellings {
+    every word in words { word.letters.map(letter => plain(letter)) == key }
+  }
+
+pub fn Lexicon.size(self) -> Size { @spellings.size }
+
+// Adds the words of a list, and returns how many entries it left out for having a character that
+// can't be in a rebus.
+fn Lexicon.add_list(edit self, list: Str) -> Int {
+  var skipped = 0
+  for line in list.lines() {
+    for entry in line.cut('#').0.words() {
+      phrase = Reading.parse(entry) catch alphabet.Unsupported(_) {
+        skipped += 1
+        continue
+      }
+
+      for span in phrase.words() { @add(word_in(phrase, span)) }
+    }
+  }
+
+  skipped
+}
+
+fn Lexicon.add(edit self, take word: Word) {
+  @longest = max(@longest, word.letters.size)
+  @spellings.get_or_insert(word.letters.map(letter => plain(letter)), []).push_unique(word)
+}
+
+fn word_in(phrase: Reading, span: Span) -> Word {
+  letters = copy phrase.letters[span.start..span.end]
+  if not (phrase.gaps[span.end].first() is some(mark) and is_apostrophe(mark)) {
+    return Word { letters }
+  }
+
+  is_truncated = is_vowel(plain(phrase.letters[span.end - 1]))
+  Word { letters, ending: if is_truncated { :truncated } else { :elided } }
+}
+
+fn is_vowel(letter: u8) -> Bool { letter is 'a' | 'e' | 'i' | 'o' | 'u' }
+
+// Returns the first listed word that can stand for this span of the plain letters.
+pub fn Lexicon.find(self, letters: [u8], span: Span) -> read Word? {
+  require span.start <= span.end <= letters.size
+  claim if result is some(word) {
+    word.letters.map(letter => plain(letter)) == letters[span.start..span.end]
+  }
+
+  words = try @spellings.get(letters[span.start..span.end])
+  can_elide = letters.get(span.end) is some(next) and (is_vowel(next) or next == 'h')
+  words.first_where(word => can_elide or word.ending is not :elided)
+}
+
+// What each reading is made from.
+pub type WordLists {
+  pub readonly words: Lexicon = Lexicon {},
+  pub readonly pictures: Lexicon = Lexicon {},
+  // How many entries couldn't be used.
+  pub readonly skipped: Int = 0,
+}
+
+// The name of a picture is a word too, so the solution may use either kind of list.
+pub fn WordLists.new(word_lists: [Text], picture_lists: [Text]) -> WordLists {
+  var lists = WordLists {}
+  for list in word_lists + picture_lists { lists.skipped += lists.words.add_list(list) }
+
+  // In the picture reading, a capital would be an added letter.
+  for list in picture_lists { _ = lists.pictures.add_list(unicode.lower(list)) }
+  lists
+}
+
+pub fn WordLists.lexicon(self, side: Side) -> read Lexicon {
+  if side is :picture { @pictures } else { @words }
+}
