@@ -3,6 +3,7 @@ import ./alphabet
 import ./lexicon { WordLists }
 import ./puzzle { Puzzle, Side }
 import ./reading { Place, Reading }
+import ./review { Review }
 
 pub type Editor {
   // Frozen, because the editor is copied at each key and the lists may be large.
@@ -28,6 +29,10 @@ pub fn Editor.new(take puzzle: Puzzle, take lists: WordLists) -> Editor {
 }
 
 fn Editor.reading(self) -> read Reading { @puzzle.reading(@side) }
+
+pub fn Editor.review(self, side: Side) -> Review {
+  Review.of(@puzzle.reading(side), side, @puzzle.reading(side.other()), @lists.value)
+}
 
 // The cursor stays beside the same letter.
 pub fn Editor.switch_to(edit self, side: Side) {
@@ -84,4 +89,9 @@ fn Editor.finish_typing(edit self, before: Puzzle) {
 pub fn Editor.toggle_pin(edit self) {
   word = @reading().word_at(@cursor) else return
   @puzzle.toggle_pin(@side, word)
+}
+
+// The limit doesn't go below none at all.
+pub fn Editor.change_added_limit(edit self, by: Int) {
+  @puzzle.added_limit = Size.of(@puzzle.added_limit + by) else return
 }

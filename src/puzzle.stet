@@ -1,5 +1,5 @@
 // Two readings of one string of letters. Every change to either goes through this module.
-import ./alphabet { Letter, Symbol, plain }
+import ./alphabet { Letter, Symbol, is_capital }
 import ./reading { Place, Reading, Span }
 
 pub table Side | title: Str {
@@ -12,7 +12,16 @@ pub fn Side.other(self) -> Side {
 }
 
 // In the picture reading, small letters name the pictured things and capitals are added letters.
-pub type Puzzle { pub readonly picture: Reading, pub readonly solution: Reading }
+pub fn Side.added_count(self, letters: [Letter]) -> Int {
+  if self is :picture { letters.count(letter => is_capital(letter)) } else { 0 }
+}
+
+pub type Puzzle {
+  pub readonly picture: Reading,
+  pub readonly solution: Reading,
+  // The most added letters that a suggestion may have.
+  pub added_limit: Size = 4,
+}
   // **Same letters.** The readings agree letter for letter, apart from accents and case.
   claim @picture.plain_letters() == @solution.plain_letters()
 

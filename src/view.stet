@@ -1,15 +1,15 @@
 // What the screen shows, and what each key does.
 import extra/term_ui as ui
-import extra/tui { Frame, Run, Style }
-import ./alphabet
+import extra/tui { Style }
+import ./drawing
 import ./editor { Editor }
 import ./puzzle { Side }
-import ./reading { Place, Reading }
+import ./reading { Place }
+import ./review { Score }
 
 const label_width = 10
 
-// How many columns are kept in view to the right of the cursor.
-const scroll_margin = 8
+const warning_style = Style { color: :red, bold: true }
 
 pub fn show(edit editor: Editor) {
   ui.intercept_keys(_ => {
@@ -17,16 +17,30 @@ pub fn show(edit editor: Editor) {
     false
   })
 
-  ui.panel("Rebus {editor.puzzle.solution.printed_lengths()}", padding: (1, 0), () => {
-    reading_line(edit editor, :solution, "Solution")
-    reading_line(edit editor, :picture, "Pictures")
-    if ui.is_pressed(:char('p'), mods: :ctrl, help: "pin") { editor.toggle_pin() }
-  })
-
+  readings_panel(edit editor)
   ui.spacer()
   ui.label(editor.notice, style: Style { color: :yellow })
   if ui.is_pressed(:char('q'), mods: :ctrl, help: "quit") { ui.quit() }
   ui.key_help()
+}
+
+fn readings_panel(edit editor: Editor) {
+  ui.panel("Rebus {editor.puzzle.solution.printed_lengths()}", padding: (1, 0), () => {
+    reading_line(edit editor, :solution, "Solution")
+    reading_line(edit editor, :picture, "Pictures")
+
+    solution = editor.review(:solution)
+    picture = editor.review(:picture)
+    ui.canvas(height: :fixed(3), (edit frame) => {
+      drawing.draw_strip(edit frame, editor.puzzle, solution, picture, editor.cursor.gap)
+    })
+
+    totals(solution.score, picture.score, editor.puzzle.added_limit)
+
+    if ui.is_pressed(:char('p'), mods: :ctrl, help: "pin") { editor.toggle_pin() }
+    if ui.is_pressed(:page_up) { editor.change_added_limit(1) }
+    if ui.is_pressed(:page_down) { editor.change_added_limit(-1) }
+  })
 }
 
 fn reading_line(edit editor: Editor, side: Side, label: Str) {
@@ -36,9 +50,37 @@ fn reading_line(edit editor: Editor, side: Side, label: Str) {
     ui.row(() => {
       style = if is_focused { ui.theme().focus } else { ui.theme().muted }
       ui.label(label, style: style, width: :fixed(label_width))
-      ui.canvas(height: :fixed(1), (edit frame) => draw_line(edit frame, editor, side, is_focused))
+      ui.canvas(height: :fixed(1), (edit frame) => {
+        place = if side == editor.side { editor.cursor } else { Place { gap: editor.cursor.gap } }
+        column =
+          drawing.draw_line(edit frame, editor.puzzle.reading(side), editor.review(side), place)
+        if is_focused { frame.cursor = (column, 0) }
+      })
     })
   })
+}
+
+fn totals(solution: Score, picture: Score, added_limit: Size) {
+  stranded = solution.stranded + picture.stranded
+  is_over = picture.added > added_limit
+  ui.row(gap: 3, () => {
+    total("Stranded: {stranded}", stranded > 0, drawing.style_of(:stranded))
+    total(
+      "Shared breaks: {picture.shared_breaks}",
+      picture.shared_breaks > 0,
+      drawing.shared_break_style,
+    )
+    total(
+      "Added: {picture.added}, {if is_over { "over the " } else { "" }}limit {added_limit}",
+      is_over,
+      warning_style,
+    )
+    ui.label("(PgUp/PgDn)", style: ui.theme().muted)
+  })
+}
+
+fn total(text: Str, stands_out: Bool, style: Style) {
+  ui.label(text, style: if stands_out { style } else { Style {} })
 }
 
 // Returns false for an event that isn't part of typing a line.
@@ -59,31 +101,3 @@ fn handle_typing(edit editor: Editor, event: tui.Event) -> Bool {
 }
 
 const line_ends = ascii_set("\r\n")
-
-// Both lines scroll to keep the cursor's letter in view.
-fn draw_line(edit frame: Frame, editor: Editor, side: Side, is_focused: Bool) {
-  reading = editor.puzzle.reading(side)
-  place = if side == editor.side { editor.cursor } else { Place { gap: editor.cursor.gap } }
-  column = column_of(reading, place)
-  scroll = max(0, column + 1 + min(scroll_margin, frame.columns / 2) - frame.columns)
-  frame.put_row(-scroll, 0, styled_runs(reading))
-  if is_focused { frame.cursor = (column - scroll, 0) }
-}
-
-fn styled_runs(reading: Reading) -> List<Run> {
-  var runs: List<Run> = [Run { text: alphabet.text_of(reading.gaps[0]) }]
-  for word in reading.words() {
-    style = Style { bold: reading.pins.has(word), underline: reading.pins.has(word) }
-    runs.push(Run { text: reading.spelling(word), style })
-    runs.push(Run { text: alphabet.text_of(reading.gaps[word.end]) })
-  }
-
-  runs
-}
-
-fn column_of(reading: Reading, place: Place) -> Int {
-  earlier_marks = reading.gaps[..place.gap].sum(gap => width_of(gap))
-  place.gap + earlier_marks + width_of(reading.gaps[place.gap][..place.offset])
-}
-
-fn width_of(chars: [Char]) -> Int { tui.display_width(alphabet.text_of(chars)) }

@@ -1,4 +1,5 @@
 // A Session runs the view with no terminal.
+import extra/tui { Frame }
 import ./lexicon { WordLists }
 import ./puzzle { Puzzle }
 
@@ -6,6 +7,9 @@ const left = "\x1b[D"
 const right = "\x1b[C"
 const home = "\x1b[H"
 const end = "\x1b[F"
+const page_up = "\x1b[5~"
+const page_down = "\x1b[6~"
+const shift_tab = "\x1b[Z"
 const delete = "\x1b[3~"
 const backspace = "\x7f"
 const pin = "\x10"
@@ -76,6 +80,21 @@ test "Ctrl-P pins and unpins the word at the cursor" {
 test "it says when an edit unpins a word" {
   expect screen_after("mare{pin}\t{backspace}")
     .contains("pinned word of the solution, so it's unpinned")
+}
+
+test "the strip shows where each reading breaks, and what its words are" {
+  screen = screen_after("\trosa RI oro{pin} mano{shift_tab}{left.repeat(4)} {left.repeat(3)} ")
+  expect screen.contains("┌─────────────┬???┬───────┐")
+  expect screen.contains(" r o s a R I o r o│m a n o ")
+  expect screen.contains("└───────┴+++┴═════┴───────┘")
+}
+
+test "the totals count stranded letters in both readings, and added letters against the limit" {
+  expect screen_after("Rosario romano")
+    .contains("Stranded: 13   Shared breaks: 0   Added: 0, limit 4")
+  expect screen_after("\tRE mo{page_up}")
+    .contains("Stranded: 6   Shared breaks: 0   Added: 2, limit 5")
+  expect screen_after("\tRE{page_down.repeat(5)}").contains("Added: 2, over the limit 0")
 }
 
 test "a long line scrolls to keep the cursor in view" {

@@ -1,0 +1,44 @@
+// How good a reading is: which of its words are known, and how often it breaks with the other.
+import ./alphabet { is_capital }
+import ./lexicon { WordLists }
+import ./puzzle { Side }
+import ./reading { Reading, Span }
+
+pub type Standing =
+  | listed
+  | pinned  // The writer vouches for it, whether or not it's listed.
+  | added
+  | stranded  // These letters make no word in the lists.
+
+pub data Part { span: Span, standing: Standing }
+
+// A lower score is better, and each field matters more than those after it.
+pub data Score { stranded: Int = 0, shared_breaks: Int = 0, added: Int = 0, words: Int = 0 }
+
+pub Score is Ordered
+
+pub data Review { parts: List<Part>, score: Score }
+
+// Judges a reading for this side of a puzzle whose other reading is `other`.
+pub fn Review.of(reading: Reading, side: Side, other: Reading, lists: WordLists) -> Review {
+  letters = reading.plain_letters()
+  var parts = List<Part>(), score = Score { added: side.added_count(reading.letters) }
+  for span in reading.words() {
+    standing: Standing = if reading.pins.has(span) {
+      :pinned
+    } else if side is :picture and is_capital(reading.letters[span.start]) {
+      :added
+    } else if lists.lexicon(side).find(letters, span) is not none {
+      :listed
+    } else {
+      :stranded
+    }
+
+    parts.push(Part { span, standing })
+    score.words += 1
+    if standing is :stranded { score.stranded += span.end - span.start }
+    if other.has_break(span.start) { score.shared_breaks += 1 }
+  }
+
+  Review { parts, score }
+}
