@@ -28,6 +28,23 @@ pub fn Reading.toggle_pin(edit self, word: Span) {
   if @pins.has(word) { @pins.retain(pin => pin != word) } else { @pins.push(word) }
 }
 
+pub spec fn Reading.is_unpinned(self, start: Int, end: Int) -> Bool {
+  every pin in @pins { pin.end <= start or end <= pin.start }
+}
+
+// Returns the position of the first pinned letter from `start` on, or the size if there's none.
+pub fn Reading.next_pinned(self, start: Size) -> Size {
+  claim result <= @letters.size
+  claim result <= start or @is_unpinned(start, result)
+
+  var next = @letters.size
+  for pin in @pins {
+    if pin.end > start { next = min(next, max(pin.start, start)) }
+  }
+
+  next
+}
+
 // Returns where a pin goes when a letter is inserted, or none if the letter is inside it.
 fn after_insertion(pin: Span, at: Size) -> Span? {
   if at <= pin.start { return Span { start: pin.start + 1, end: pin.end + 1 } }

@@ -1,0 +1,68 @@
+// The pieces that a division can be made of, at each position in a reading's letters.
+import ./alphabet { plain }
+import ./lexicon { Lexicon, Word }
+import ./reading { Reading, Span }
+
+pub type Kind =
+  | pinned
+  | listed(Word)
+  | leftover  // letters between words, which will be either added or stranded
+
+// It starts at the position that it's listed under.
+pub data Piece { end: Size, kind: Kind }
+
+// Whether a piece that starts here has the reading's letters, and leaves its pinned words alone.
+pub spec fn fits(piece: Piece, start: Int, reading: Reading) -> Bool {
+  if not (0 <= start < piece.end <= reading.letters.size) { return false }
+  match piece.kind {
+    :pinned => true
+    :leftover => reading.is_unpinned(start, piece.end)
+    :listed(word) => reading.is_unpinned(start, piece.end)
+      and word.letters.map(letter => plain(letter)) == reading.plain_letters()[start..piece.end]
+  }
+}
+
+// Returns the pieces that start at each letter.
+pub fn pieces_of(reading: Reading, lexicon: Lexicon) -> List<List<Piece>> {
+  claim every start, pieces in result {
+    every piece in pieces { fits(piece, start, reading) }
+  }
+
+  letters = reading.plain_letters()
+  words = List.filled_by(letters.size, start => words_at(start, reading, letters, lexicon))
+  List.filled_by(letters.size, start => words[start] + leftovers_at(start, reading, words))
+}
+
+// Returns the pinned word that starts here, or else the listed ones from shortest to longest.
+fn words_at(start: Size, reading: Reading, letters: [u8], lexicon: Lexicon) -> List<Piece> {
+  proved require letters == reading.plain_letters()
+  claim every piece in result { fits(piece, start, reading) }
+
+  if reading.pins.first_where(pin => pin.start == start) is some(pin) {
+    return [Piece { end: pin.end, kind: :pinned }]
+  }
+
+  var pieces = List<Piece>()
+  for end in start + 1..=min(reading.next_pinned(start), start + lexicon.longest) {
+    if lexicon.find(letters, Span { start, end }) is some(word) {
+      pieces.push(Piece { end, kind: :listed(word) })
+    }
+  }
+
+  pieces
+}
+
+// Leftover letters run up to a word or to the end. They never hide a whole listed word, since the
+// division that uses it says the same thing better.
+fn leftovers_at(start: Size, reading: Reading, words: [List<Piece>]) -> List<Piece> {
+  claim every piece in result { fits(piece, start, reading) }
+
+  var pieces = List<Piece>(), first_word_end = Int.max_value()
+  for end in start + 1..=reading.next_pinned(start) {
+    if words[end - 1].first() is some(word) { first_word_end = min(first_word_end, word.end) }
+    if end == first_word_end { break }
+    if end == words.size or words[end].size > 0 { pieces.push(Piece { end, kind: :leftover }) }
+  }
+
+  pieces
+}
