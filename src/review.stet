@@ -17,6 +17,15 @@ pub data Score { stranded: Int = 0, shared_breaks: Int = 0, added: Int = 0, word
 
 pub Score is Ordered
 
+pub fn Score.plus(self, other: Score) -> Score {
+  Score {
+    stranded: @stranded + other.stranded,
+    shared_breaks: @shared_breaks + other.shared_breaks,
+    added: @added + other.added,
+    words: @words + other.words,
+  }
+}
+
 pub data Review { parts: List<Part>, score: Score }
 
 // Judges a reading for this side of a puzzle whose other reading is `other`.
