@@ -49,6 +49,20 @@ pub fn bare_small(letter: Letter) -> Letter {
   Char(plain(letter))
 }
 
+pub fn bare_capital(letter: Letter) -> Letter {
+  claim plain(result) == plain(letter)
+
+  Char(plain(letter)).upper_ascii()
+}
+
+// Keeps the accent, if Unicode has a small letter with it.
+pub fn small(letter: Letter) -> Letter {
+  claim plain(result) == plain(letter) and not is_capital(result)
+
+  lower = unicode.lower_char(letter)
+  if base(lower) == plain(letter) { lower } else { bare_small(letter) }
+}
+
 // Returns none for a character that's neither a letter, a space nor punctuation.
 pub fn symbol_of(char: Char) -> Symbol? {
   if is_letter(char) { return :letter(char) }

@@ -1,5 +1,4 @@
 // The writer's word lists, indexed by plain letters.
-import unicode
 import ./alphabet { Letter, is_apostrophe, plain }
 import ./puzzle { Side }
 import ./reading { Reading, Span }
@@ -81,9 +80,7 @@ pub type WordLists {
 pub fn WordLists.new(word_lists: [Text], picture_lists: [Text]) -> WordLists {
   var lists = WordLists {}
   for list in word_lists + picture_lists { lists.skipped += lists.words.add_list(list) }
-
-  // In the picture reading, a capital would be an added letter.
-  for list in picture_lists { _ = lists.pictures.add_list(unicode.lower(list)) }
+  for list in picture_lists { _ = lists.pictures.add_list(list) }
   lists
 }
 

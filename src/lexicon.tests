@@ -20,7 +20,7 @@ test "a list can have comments, phrases and entries that can't be used" {
 test "pictures are words too, but words aren't pictures" {
   lists = WordLists.new(["amore"], ["Roma"])
   expect spelling(lists.words, "roma", 4) == "Roma"
-    and spelling(lists.pictures, "roma", 4) == "roma"
+    and spelling(lists.pictures, "roma", 4) == "Roma"
   expect spelling(lists.pictures, "amore", 5) is none
 }
 

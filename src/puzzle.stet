@@ -27,6 +27,13 @@ pub type Puzzle {
 
 pub fn Puzzle.new() -> Puzzle { Puzzle { picture: Reading.new(), solution: Reading.new() } }
 
+// Returns none if the readings don't have the same letters.
+pub fn Puzzle.of(take picture: Reading, take solution: Reading, added_limit: Size) -> Puzzle? {
+  if picture.plain_letters() != solution.plain_letters() { return none }
+  picture.separate_capitals()
+  Puzzle { picture, solution, added_limit }
+}
+
 pub fn Puzzle.reading(self, side: Side) -> read Reading {
   if side is :picture { @picture } else { @solution }
 }

@@ -1,7 +1,7 @@
 // One way to write a string of letters: with its own spaces, punctuation, accents and capitals.
 import ./alphabet { Letter, Mark, is_apostrophe, is_capital, is_letter, plain }
 
-part lengths, pins, typing
+part dividing, lengths, pins, typing
 
 // The letters from `start` up to but not including `end`.
 pub data Span { start: Size, end: Size }
