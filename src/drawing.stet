@@ -25,10 +25,12 @@ table stroke_of(standing: Standing) -> Str {
   :stranded => "?"
 }
 
-pub fn styled_runs(reading: Reading, review: Review) -> List<Run> {
+pub fn styled_runs(reading: Reading, review: Review, brackets_stranded: Bool = false) -> List<Run> {
   var runs: List<Run> = [Run { text: text_of(reading.gaps[0]) }]
   for part in review.parts {
-    runs.push(Run { text: reading.spelling(part.span), style: style_of(part.standing) })
+    word = reading.spelling(part.span)
+    text = if brackets_stranded and part.standing is :stranded { "[{word}]" } else { word }
+    runs.push(Run { text, style: style_of(part.standing) })
     runs.push(Run { text: text_of(reading.gaps[part.span.end]) })
   }
 

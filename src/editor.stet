@@ -1,17 +1,19 @@
 // The state of the editor, and what the writer can do to it. It knows nothing about the screen.
 import ./alphabet
+import ./board { Board }
 import ./lexicon { WordLists }
 import ./puzzle { Puzzle, Side }
 import ./reading { Place, Reading }
 import ./review { Review }
 
+// The whole editor is copied at each key, so its large parts are Frozen.
 pub type Editor {
-  // Frozen, because the editor is copied at each key and the lists may be large.
-  pub readonly lists: Frozen<WordLists>,
-  pub readonly puzzle: Puzzle,
-  // The reading that's being typed in, and where.
-  pub readonly side: Side = :solution,
+  lists: Frozen<WordLists>,
+  // The suggestions are for the reading that isn't being typed in.
+  pub readonly board: Frozen<Board>,
   pub readonly cursor: Place,
+  // Which suggestion is selected.
+  pub selected: Size = 0,
   // A message about the last thing that the writer did.
   pub notice: Text = "",
 }
@@ -25,19 +27,36 @@ pub fn Editor.new(take puzzle: Puzzle, take lists: WordLists) -> Editor {
     notice.add(" Left out: {lists.skipped.with_noun("entry", "entries")} not in A to Z.")
   }
 
-  Editor { lists: Frozen.of(lists), puzzle, cursor, notice }
+  first_board = Frozen.of(Board.new(puzzle, :picture, lists))
+  Editor { lists: Frozen.of(lists), board: first_board, cursor, notice }
 }
 
-fn Editor.reading(self) -> read Reading { @puzzle.reading(@side) }
+pub fn Editor.puzzle(self) -> read Puzzle { @board.puzzle }
 
-pub fn Editor.review(self, side: Side) -> Review {
-  Review.of(@puzzle.reading(side), side, @puzzle.reading(side.other()), @lists.value)
+// The reading that's being typed in.
+pub fn Editor.side(self) -> Side { @board.target.other() }
+
+fn Editor.reading(self) -> read Reading { @puzzle().reading(@side()) }
+
+// Judges a reading as if it were this side of the puzzle.
+pub fn Editor.review(self, reading: Reading, side: Side) -> Review {
+  Review.of(reading, side, @puzzle().reading(side.other()), @lists.value)
+}
+
+fn Editor.show(edit self, take puzzle: Puzzle, side: Side) {
+  @board = Frozen.of(Board.new(puzzle, side.other(), @lists.value))
+  @selected = 0
+}
+
+// Every change that the writer makes to the puzzle ends here.
+fn Editor.change_to(edit self, take puzzle: Puzzle) {
+  if puzzle != @puzzle() { @show(puzzle, @side()) }
 }
 
 // The cursor stays beside the same letter.
 pub fn Editor.switch_to(edit self, side: Side) {
-  if side == @side { return }
-  @side = side
+  if side == @side() { return }
+  @show(@puzzle(), side)
   @cursor = @reading().end_of_gap(@cursor.gap)
 }
 
@@ -56,9 +75,9 @@ pub fn Editor.type_text(edit self, text: Str) {
     return
   }
 
-  before = @puzzle
-  for symbol in symbols { @cursor = @puzzle.insert(@side, @cursor, symbol) }
-  @finish_typing(before)
+  var puzzle = copy @puzzle()
+  for symbol in symbols { @cursor = puzzle.insert(@side(), @cursor, symbol) }
+  @finish_typing(puzzle)
 }
 
 pub fn Editor.erase_left(edit self) {
@@ -68,30 +87,43 @@ pub fn Editor.erase_left(edit self) {
 
 pub fn Editor.erase_right(edit self) {
   if @reading().place_after(@cursor) is none { return }
-  before = @puzzle
-  @puzzle.erase(@side, @cursor)
-  if @puzzle == before {
+  var puzzle = copy @puzzle()
+  puzzle.erase(@side(), @cursor)
+  if puzzle == @puzzle() {
     @notice = "That space stays, to keep a pinned word or added letters apart."
   }
 
-  @finish_typing(before)
+  @finish_typing(puzzle)
 }
 
-fn Editor.finish_typing(edit self, before: Puzzle) {
+fn Editor.finish_typing(edit self, take puzzle: Puzzle) {
   for side in Side.all {
-    if @puzzle.reading(side).pins.size < before.reading(side).pins.size {
+    if puzzle.reading(side).pins.size < @puzzle().reading(side).pins.size {
       @notice = "You changed a pinned word of the {side.title}, so it's unpinned."
     }
   }
+
+  @change_to(puzzle)
 }
 
 // Pins or unpins the word at the cursor.
 pub fn Editor.toggle_pin(edit self) {
   word = @reading().word_at(@cursor) else return
-  @puzzle.toggle_pin(@side, word)
+  var puzzle = copy @puzzle()
+  puzzle.toggle_pin(@side(), word)
+  @change_to(puzzle)
 }
 
 // The limit doesn't go below none at all.
 pub fn Editor.change_added_limit(edit self, by: Int) {
-  @puzzle.added_limit = Size.of(@puzzle.added_limit + by) else return
+  var puzzle = copy @puzzle()
+  puzzle.added_limit = Size.of(puzzle.added_limit + by) else return
+  @change_to(puzzle)
+}
+
+// Puts the selected suggestion in place of the other reading, and keeps it selected.
+pub fn Editor.adopt_selected(edit self) {
+  if @board.suggestions.is_empty() { return }
+  @change_to(@board.adopted(@selected))
+  @selected = @board.suggestions.find(@puzzle().reading(@board.target)) else 0
 }

@@ -38,6 +38,15 @@ pub fn Puzzle.reading(self, side: Side) -> read Reading {
   if side is :picture { @picture } else { @solution }
 }
 
+pub fn Puzzle.with_reading(self, side: Side, take reading: Reading) -> Puzzle {
+  proved require reading.plain_letters() == @reading(side).plain_letters()
+
+  match side {
+    :picture => Puzzle { ..self, picture: reading }
+    :solution => Puzzle { ..self, solution: reading }
+  }
+}
+
 // Types a symbol into one reading, and returns the place after it. A letter goes into the other
 // reading too.
 pub fn Puzzle.insert(edit self, side: Side, place: Place, symbol: Symbol) -> Place {

@@ -4,7 +4,7 @@ import extra/tui { Style }
 import ./drawing
 import ./editor { Editor }
 import ./puzzle { Side }
-import ./reading { Place }
+import ./reading { Place, Reading }
 import ./review { Score }
 
 const label_width = 10
@@ -17,25 +17,29 @@ pub fn show(edit editor: Editor) {
     false
   })
 
-  readings_panel(edit editor)
-  ui.spacer()
+  // The suggestions take their keys while the focus is on either reading.
+  ui.component("puzzle", () => {
+    readings_panel(edit editor)
+    suggestions_panel(edit editor)
+  })
+
   ui.label(editor.notice, style: Style { color: :yellow })
   if ui.is_pressed(:char('q'), mods: :ctrl, help: "quit") { ui.quit() }
   ui.key_help()
 }
 
 fn readings_panel(edit editor: Editor) {
-  ui.panel("Rebus {editor.puzzle.solution.printed_lengths()}", padding: (1, 0), () => {
+  ui.panel("Rebus {editor.puzzle().solution.printed_lengths()}", padding: (1, 0), () => {
     reading_line(edit editor, :solution, "Solution")
     reading_line(edit editor, :picture, "Pictures")
 
-    solution = editor.review(:solution)
-    picture = editor.review(:picture)
+    solution = editor.review(editor.puzzle().solution, :solution)
+    picture = editor.review(editor.puzzle().picture, :picture)
     ui.canvas(height: :fixed(3), (edit frame) => {
-      drawing.draw_strip(edit frame, editor.puzzle, solution, picture, editor.cursor.gap)
+      drawing.draw_strip(edit frame, editor.puzzle(), solution, picture, editor.cursor.gap)
     })
 
-    totals(solution.score, picture.score, editor.puzzle.added_limit)
+    totals(solution.score, picture.score, editor.puzzle().added_limit)
 
     if ui.is_pressed(:char('p'), mods: :ctrl, help: "pin") { editor.toggle_pin() }
     if ui.is_pressed(:page_up) { editor.change_added_limit(1) }
@@ -51,9 +55,9 @@ fn reading_line(edit editor: Editor, side: Side, label: Str) {
       style = if is_focused { ui.theme().focus } else { ui.theme().muted }
       ui.label(label, style: style, width: :fixed(label_width))
       ui.canvas(height: :fixed(1), (edit frame) => {
-        place = if side == editor.side { editor.cursor } else { Place { gap: editor.cursor.gap } }
-        column =
-          drawing.draw_line(edit frame, editor.puzzle.reading(side), editor.review(side), place)
+        place = if side == editor.side() { editor.cursor } else { Place { gap: editor.cursor.gap } }
+        reading = editor.puzzle().reading(side)
+        column = drawing.draw_line(edit frame, reading, editor.review(reading, side), place)
         if is_focused { frame.cursor = (column, 0) }
       })
     })
@@ -81,6 +85,55 @@ fn totals(solution: Score, picture: Score, added_limit: Size) {
 
 fn total(text: Str, stands_out: Bool, style: Style) {
   ui.label(text, style: if stands_out { style } else { Style {} })
+}
+
+const suggestion_columns = [
+  ui.TableColumn { title: "", width: :fixed(1) },
+  ui.TableColumn { title: "Reading" },
+  ui.TableColumn { title: "Stranded", width: :fixed(8), align: :right },
+  ui.TableColumn { title: "Shared", width: :fixed(6), align: :right },
+  ui.TableColumn { title: "Added", width: :fixed(5), align: :right },
+]
+
+fn suggestions_panel(edit editor: Editor) {
+  board = copy editor.board
+  ui.panel("Suggestions for the {board.target.title}", height: :fill, padding: (1, 0), () => {
+    if board.puzzle.solution.size() == 0 { return ui.text(welcome, style: ui.theme().muted) }
+    if board.suggestions.is_empty() {
+      return ui.text(
+        "You've pinned more added letters than the limit allows.",
+        style: warning_style,
+      )
+    }
+
+    editor.selected = ui.table_list(
+      "suggestions",
+      suggestion_columns[..if board.target is :picture { 5 } else { 4 }],
+      board.suggestions.size,
+      editor.selected,
+      takes_focus: false,
+      (row, column) => suggestion_cell(editor, board.suggestions[row], column),
+    )
+
+    if ui.is_pressed(:enter, help: "use") { editor.adopt_selected() }
+  })
+}
+
+const welcome = """
+  Type a solution, such as: Rosario romano
+  Or press Tab and type a picture reading, with its added letters in capitals: CA sedia MO re
+  """
+
+fn suggestion_cell(editor: Editor, suggestion: Reading, column: Size) {
+  target = editor.board.target
+  review = editor.review(suggestion, target)
+  match column {
+    0 => ui.label(if suggestion == editor.puzzle().reading(target) { "✓" } else { "" })
+    1 => ui.styled_text(drawing.styled_runs(suggestion, review, brackets_stranded: true))
+    2 => ui.label("{review.score.stranded}", align: :right)
+    3 => ui.label("{review.score.shared_breaks}", align: :right)
+    else => ui.label("{review.score.added}", align: :right)
+  }
 }
 
 // Returns false for an event that isn't part of typing a line.

@@ -3,6 +3,8 @@ import extra/tui { Frame }
 import ./lexicon { WordLists }
 import ./puzzle { Puzzle }
 
+const up = "\x1b[A"
+const down = "\x1b[B"
 const left = "\x1b[D"
 const right = "\x1b[C"
 const home = "\x1b[H"
@@ -35,7 +37,7 @@ fn screen_after(keys: Str) -> Text {
 fn readings_after(keys: Str) -> (Text, Text) {
   var desk = Desk.new()
   _ = desk.press(keys)
-  (desk.editor.puzzle.picture.text(), desk.editor.puzzle.solution.text())
+  (desk.editor.puzzle().picture.text(), desk.editor.puzzle().solution.text())
 }
 
 fn pasted(text: Str) -> Text { "\x1b[200~{text}\x1b[201~" }
@@ -97,6 +99,27 @@ test "the totals count stranded letters in both readings, and added letters agai
   expect screen_after("\tRE{page_down.repeat(5)}").contains("Added: 2, over the limit 0")
 }
 
+test "Enter puts the selected suggestion in the other reading" {
+  expect readings_after("Rosario romano\r") == ("rosa RI oro mano", "Rosario romano")
+  expect readings_after("Rosario romano{down}\r") == ("rosa rio RO mano", "Rosario romano")
+  expect readings_after("\tL amo re\r") == ("L amo re", "l'amore")
+  expect readings_after("\r") == ("", "")
+}
+
+test "the suggestion that's in use is ticked, and stays selected" {
+  var desk = Desk.new()
+  chosen = ui.highlighted_text(desk.press("Rosario romano{down}\r"))
+  expect Text(chosen.words().list().join(" ")) == "✓ rosa rio RO mano 0 1 2"
+}
+
+test "the suggestions follow the limit and the pins" {
+  expect screen_after("Rosario romano{page_down.repeat(3)}").contains("rosa [ri] oro mano")
+  screen = screen_after("\trosa rio{pin} romano{shift_tab}")
+  expect screen.contains("rosa rio RO mano") and not screen.contains("RI oro")
+  expect screen_after("\tABCDE{pin}{shift_tab}")
+    .contains("pinned more added letters than the limit")
+}
+
 test "a long line scrolls to keep the cursor in view" {
   var desk = Desk.new(columns: 40)
   frame = desk.press("{"ab ".repeat(30)}fine")
@@ -124,6 +147,11 @@ const typing_keys: List<Text> = [
   delete,
   backspace,
   pin,
+  "\r",
+  up,
+  down,
+  page_up,
+  page_down,
 ]
 
 // The tests' own idea of a phrase's words, which shares nothing with the program's.
@@ -136,9 +164,9 @@ test "whatever is typed, the readings agree and the lengths are right" (choices:
   var desk = Desk.new()
   for choice in choices {
     screen = desk.press(typing_keys[choice % typing_keys.size]).text()
-    words = plain_words(desk.editor.puzzle.solution.text())
-    expect plain_words(desk.editor.puzzle.picture.text()).join("") == words.join("")
-    expect desk.editor.puzzle.reading(desk.editor.side).has_place(desk.editor.cursor)
+    words = plain_words(desk.editor.puzzle().solution.text())
+    expect plain_words(desk.editor.puzzle().picture.text()).join("") == words.join("")
+    expect desk.editor.puzzle().reading(desk.editor.side()).has_place(desk.editor.cursor)
     lengths = words.map(word => "{word.size}").join(" ")
     if lengths.size < 60 {
       expect screen.replace("'", " ").contains("Rebus ({lengths})")
