@@ -6,12 +6,17 @@ import ./puzzle { Puzzle, Side }
 import ./reading { Place, Reading }
 import ./review { Review }
 
+// A puzzle as it was, and where the cursor stood.
+data Version { puzzle: Puzzle, side: Side, cursor: Place }
+
 // The whole editor is copied at each key, so its large parts are Frozen.
 pub type Editor {
   lists: Frozen<WordLists>,
   // The suggestions are for the reading that isn't being typed in.
   pub readonly board: Frozen<Board>,
   pub readonly cursor: Place,
+  past: List<Frozen<Version>> = [],
+  undone: List<Frozen<Version>> = [],
   // Which suggestion is selected.
   pub selected: Size = 0,
   // A message about the last thing that the writer did.
@@ -50,7 +55,36 @@ fn Editor.show(edit self, take puzzle: Puzzle, side: Side) {
 
 // Every change that the writer makes to the puzzle ends here.
 fn Editor.change_to(edit self, take puzzle: Puzzle) {
-  if puzzle != @puzzle() { @show(puzzle, @side()) }
+  if puzzle == @puzzle() { return }
+  @past.push(@version())
+  @undone.clear()
+  @show(puzzle, @side())
+}
+
+fn Editor.version(self) -> Frozen<Version> {
+  Frozen.of(Version { puzzle: @puzzle(), side: @side(), cursor: @cursor })
+}
+
+pub fn Editor.undo(edit self) {
+  version = @past.pop() else return
+  @undone.push(@version())
+  @restore(version.value)
+}
+
+pub fn Editor.redo(edit self) {
+  version = @undone.pop() else return
+  @past.push(@version())
+  @restore(version.value)
+}
+
+// The cursor doesn't leave the reading that it's in.
+fn Editor.restore(edit self, version: Version) {
+  @show(version.puzzle, @side())
+  @cursor = if version.side == @side() {
+    version.cursor
+  } else {
+    @reading().end_of_gap(version.cursor.gap)
+  }
 }
 
 // The cursor stays beside the same letter.
@@ -75,28 +109,30 @@ pub fn Editor.type_text(edit self, text: Str) {
     return
   }
 
-  var puzzle = copy @puzzle()
-  for symbol in symbols { @cursor = puzzle.insert(@side(), @cursor, symbol) }
-  @finish_typing(puzzle)
+  var puzzle = copy @puzzle(), place = @cursor
+  for symbol in symbols { place = puzzle.insert(@side(), place, symbol) }
+  @finish_typing(puzzle, place)
 }
 
 pub fn Editor.erase_left(edit self) {
-  @cursor = @reading().place_before(@cursor) else return
-  @erase_right()
+  if @reading().place_before(@cursor) is some(place) { @erase(place) }
 }
 
 pub fn Editor.erase_right(edit self) {
-  if @reading().place_after(@cursor) is none { return }
+  if @reading().place_after(@cursor) is not none { @erase(@cursor) }
+}
+
+fn Editor.erase(edit self, place: Place) {
   var puzzle = copy @puzzle()
-  puzzle.erase(@side(), @cursor)
+  puzzle.erase(@side(), place)
   if puzzle == @puzzle() {
     @notice = "That space stays, to keep a pinned word or added letters apart."
   }
 
-  @finish_typing(puzzle)
+  @finish_typing(puzzle, place)
 }
 
-fn Editor.finish_typing(edit self, take puzzle: Puzzle) {
+fn Editor.finish_typing(edit self, take puzzle: Puzzle, cursor: Place) {
   for side in Side.all {
     if puzzle.reading(side).pins.size < @puzzle().reading(side).pins.size {
       @notice = "You changed a pinned word of the {side.title}, so it's unpinned."
@@ -104,6 +140,7 @@ fn Editor.finish_typing(edit self, take puzzle: Puzzle) {
   }
 
   @change_to(puzzle)
+  @cursor = cursor
 }
 
 // Pins or unpins the word at the cursor.
@@ -118,6 +155,13 @@ pub fn Editor.toggle_pin(edit self) {
 pub fn Editor.change_added_limit(edit self, by: Int) {
   var puzzle = copy @puzzle()
   puzzle.added_limit = Size.of(puzzle.added_limit + by) else return
+  @change_to(puzzle)
+}
+
+pub fn Editor.set_notes(edit self, notes: Str) {
+  if notes == @puzzle().notes { return }
+  var puzzle = copy @puzzle()
+  puzzle.notes = notes
   @change_to(puzzle)
 }
 

@@ -21,6 +21,8 @@ pub type Puzzle {
   pub readonly solution: Reading,
   // The most added letters that a suggestion may have.
   pub added_limit: Size = 4,
+  // What the illustrator should draw.
+  pub notes: Text = "",
 }
   // **Same letters.** The readings agree letter for letter, apart from accents and case.
   claim @picture.plain_letters() == @solution.plain_letters()

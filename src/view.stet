@@ -23,7 +23,10 @@ pub fn show(edit editor: Editor) {
     suggestions_panel(edit editor)
   })
 
+  notes_panel(edit editor)
   ui.label(editor.notice, style: Style { color: :yellow })
+  if ui.is_pressed(:char('z'), mods: :ctrl, help: "undo") { editor.undo() }
+  if ui.is_pressed(:char('r'), mods: :ctrl, help: "redo") { editor.redo() }
   if ui.is_pressed(:char('q'), mods: :ctrl, help: "quit") { ui.quit() }
   ui.key_help()
 }
@@ -134,6 +137,20 @@ fn suggestion_cell(editor: Editor, suggestion: Reading, column: Size) {
     3 => ui.label("{review.score.shared_breaks}", align: :right)
     else => ui.label("{review.score.added}", align: :right)
   }
+}
+
+fn notes_panel(edit editor: Editor) {
+  ui.panel("Drawing notes", padding: (1, 0), () => {
+    var notes = copy editor.puzzle().notes
+    _ = ui.text_input(
+      "notes",
+      edit notes,
+      placeholder: "What should the picture show?",
+      max_rows: 4,
+      submits_on_enter: false,
+    )
+    editor.set_notes(notes)
+  })
 }
 
 // Returns false for an event that isn't part of typing a line.

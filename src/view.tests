@@ -14,6 +14,8 @@ const page_down = "\x1b[6~"
 const shift_tab = "\x1b[Z"
 const delete = "\x1b[3~"
 const backspace = "\x7f"
+const undo = "\x1a"
+const redo = "\x12"
 const pin = "\x10"
 
 type Desk { editor: Editor, session: ui.Session }
@@ -120,6 +122,26 @@ test "the suggestions follow the limit and the pins" {
     .contains("pinned more added letters than the limit")
 }
 
+test "drawing notes can have any characters, on several lines" {
+  var desk = Desk.new()
+  expect desk.press("re\t\t2 re\rsul trono").text().contains("sul trono")
+  expect desk.editor.puzzle().notes == "2 re\nsul trono"
+    and desk.editor.puzzle().solution.text() == "re"
+  _ = desk.press(undo)
+  expect desk.editor.puzzle().notes == "2 re\nsul tron"
+}
+
+test "undo takes back a suggestion or an edit, and puts the cursor back" {
+  expect readings_after("Rosario romano\r{undo}") == ("rosarioromano", "Rosario romano")
+  expect readings_after("Rosario romano\r{undo}{redo}").0 == "rosa RI oro mano"
+  expect readings_after("re{backspace}{undo}mo") == ("remo", "remo")
+  expect readings_after("re mo{undo}{undo}\tti") == ("reti", "reti ")
+}
+
+test "a new edit can't be followed by a redo" {
+  expect readings_after("{undo}re{undo}a{redo}") == ("ra", "ra")
+}
+
 test "a long line scrolls to keep the cursor in view" {
   var desk = Desk.new(columns: 40)
   frame = desk.press("{"ab ".repeat(30)}fine")
@@ -147,6 +169,8 @@ const typing_keys: List<Text> = [
   delete,
   backspace,
   pin,
+  undo,
+  redo,
   "\r",
   up,
   down,
