@@ -17,6 +17,9 @@ pub type Editor {
   pub readonly cursor: Place,
   past: List<Frozen<Version>> = [],
   undone: List<Frozen<Version>> = [],
+  // The puzzle as it is in its file.
+  saved: Frozen<Puzzle>,
+  pub is_confirming_quit: Bool = false,
   // Which suggestion is selected.
   pub selected: Size = 0,
   // A message about the last thing that the writer did.
@@ -33,7 +36,7 @@ pub fn Editor.new(take puzzle: Puzzle, take lists: WordLists) -> Editor {
   }
 
   first_board = Frozen.of(Board.new(puzzle, :picture, lists))
-  Editor { lists: Frozen.of(lists), board: first_board, cursor, notice }
+  Editor { lists: Frozen.of(lists), board: first_board, cursor, saved: Frozen.of(puzzle), notice }
 }
 
 pub fn Editor.puzzle(self) -> read Puzzle { @board.puzzle }
@@ -42,6 +45,10 @@ pub fn Editor.puzzle(self) -> read Puzzle { @board.puzzle }
 pub fn Editor.side(self) -> Side { @board.target.other() }
 
 fn Editor.reading(self) -> read Reading { @puzzle().reading(@side()) }
+
+pub fn Editor.has_unsaved_changes(self) -> Bool { @puzzle() != @saved.value }
+
+pub fn Editor.mark_saved(edit self) { @saved = Frozen.of(@puzzle()) }
 
 // Judges a reading as if it were this side of the puzzle.
 pub fn Editor.review(self, reading: Reading, side: Side) -> Review {

@@ -1,4 +1,4 @@
-// rebus [--words FILE]... [--pictures FILE]...
+// rebus PUZZLE [--words FILE]... [--pictures FILE]...
 //
 // An editor for rebuses, which keeps two phrases on one string of letters.
 import cli
@@ -8,16 +8,21 @@ import terminal
 import extra/term_ui as ui
 import ./editor { Editor }
 import ./lexicon { WordLists }
-import ./puzzle { Puzzle }
+import ./puzzle_file
+import ./storage { Storage }
 import ./view
 
-// Edits a rebus. If either kind of list isn't given, a small Italian one is used.
+// Edits the rebus in the file PUZZLE, which may be new. If either kind of list isn't given, a small
+// Italian one is used.
 data Options {
+  puzzle: cli.File,
   words: List<cli.File>,     // a list of words for the solution
   pictures: List<cli.File>,  // a list of things that can be drawn
 }
 
-Options is cli.Cli { words as "-w --words FILE", pictures as "-p --pictures FILE" }
+Options is cli.Cli {
+  puzzle as "PUZZLE", words as "-w --words FILE", pictures as "-p --pictures FILE"
+}
 
 const starter_words: Str = embed "../lists/words.txt"
 const starter_pictures: Str = embed "../lists/pictures.txt"
@@ -27,6 +32,8 @@ const time_to_stop = 5s
 
 type Failure { message: LogLine }
 
+type State { editor: Editor, storage: Storage }
+
 fn read_lists(files: [cli.File], starter: Str) -> List<Text> {
   if files.is_empty() { return [starter] }
   files.map(file => io.read_text(file.path())) catch e {
@@ -35,10 +42,10 @@ fn read_lists(files: [cli.File], starter: Str) -> List<Text> {
 }
 
 // Takes over the terminal, runs the view until it ends, and then puts the terminal back.
-fn run_on_screen(edit editor: Editor) -> ui.Ending {
+fn run_on_screen(edit state: State) -> ui.Ending {
   (ending, received) = terminal.full_screen(time_to_stop, screen => with ScreenIo = screen.io() {
-    ui.run(edit editor, (edit draft, edit provider) => with ui.View = edit provider {
-      view.show(edit draft)
+    ui.run(edit state, (edit draft, edit provider) => with ui.View = edit provider {
+      view.show(edit draft.editor, puzzle => draft.storage.save(puzzle))
     })
   }) catch e {
     fail Failure { message: "can't use the terminal: {e}" }
@@ -49,16 +56,35 @@ fn run_on_screen(edit editor: Editor) -> ui.Ending {
   ending
 }
 
+// Work is lost only if the writer chooses that. What can't be saved is printed.
+fn keep_unsaved_work(edit state: State, ending: ui.Ending) {
+  if not state.editor.has_unsaved_changes() { return }
+  if ending is :interrupted {
+    _ = state.storage.save(state.editor.puzzle()) catch e { Log.line("rebus: not saved: {e}") }
+  }
+
+  if state.storage.has_failed() {
+    Console.print(puzzle_file.encode(state.editor.puzzle()).trim_end())
+    fail Failure { message: "the puzzle couldn't be saved, so it's printed above" }
+  }
+}
+
 fn run(options: Options) -> u8 {
+  (storage, puzzle) = Storage.open(options.puzzle.path()) catch e {
+    fail Failure { message: "can't open the puzzle: {e}" }
+  }
+
   lists = WordLists.new(
     read_lists(options.words, starter_words),
     read_lists(options.pictures, starter_pictures),
   )
 
-  var editor = Editor.new(Puzzle.new(), lists)
-  match run_on_screen(edit editor) {
+  var state = State { editor: Editor.new(puzzle, lists), storage }
+  ending = run_on_screen(edit state)
+  keep_unsaved_work(edit state, ending)
+  match ending {
     :quit => 0
-    :interrupted => 130  // as a shell reports Ctrl-C
+    :interrupted => 1
   }
 }
 

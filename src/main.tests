@@ -1,9 +1,9 @@
 // These tests run the real main on a fake terminal. Time is simulated, so waiting takes no time.
 import sockets { FakeSignals }
 import system { FakeDisk, FakeEnv, FakeLog, FakeStdin, FakeStdout }
-import unix { FakeTerminal }
+import unix { FakeTerminal, SignalKind }
 
-with Env = FakeEnv.new(),
+with Env = FakeEnv { vars: Map(), arguments: ["p.json"] },
   Fs, Disk = FakeDisk.new(),
   Log = FakeLog.new(),
   Signals = FakeSignals.new(),
@@ -11,26 +11,56 @@ with Env = FakeEnv.new(),
   Stdout, Console = FakeStdout.new(),
   Terminal = FakeTerminal.new()
 
+const save = "\x13"
+const quit = "\x11"
+
+fn saved_file() -> Text { Fs.files["p.json"].utf8_lossy() }
+
+// Runs the program on these keys, which have to end it. No input is lost in these tests, since the
+// program would rightly keep running.
+fn run_with(keys: Str) -> u8 {
+  run_as_written()
+  Stdin.after(1s, keys)
+  main()
+}
+
 test "Ctrl-Q quits, and the terminal is put back" {
-  // If the key were lost, the program would rightly keep running.
-  run_as_written()
-  Stdin.after(1s, "re")
-  Stdin.after(2s, "\x11")
-  expect main() == 0 and Terminal.mode is :normal
-  expect Stdout.out.contains("Solution")
+  expect run_with(quit) == 0 and Terminal.mode is :normal
+  expect Stdout.out.contains("Solution") and not Fs.files.has("p.json")
 }
 
-test "Ctrl-C isn't a success" {
-  run_as_written()
-  Stdin.after(1s, "\x03")
-  expect main() == 130
+test "a puzzle is saved with its notes and word lengths, and can be carried on" {
+  expect run_with("Rosario romano\r\t\tA rose{save}{quit}") == 0
+  expect saved_file().contains(`"pictures": "rosa RI oro mano"`)
+  expect saved_file().contains(`"word_lengths": "(7 6)"`)
+  expect run_with(" d'oro{save}!{quit}y") == 0
+  expect saved_file().contains(`"solution": "Rosario romano d'oro!"`)
+  expect saved_file().contains(`"word_lengths": "(7 6 1'3)"`)
+  expect saved_file().contains(`"notes": "A rose"`)
 }
 
-test "the terminal is put back after SIGTERM" {
-  run_as_written()  // If the signal were lost, the program would rightly keep running.
-  Signals.after(1s, :term)
-  _ = main()
-  expect Terminal.mode is :normal and Signals.exit_signal == :term
+test "the writer can quit without saving" {
+  expect run_with("re{save}mo{quit}n") == 0 and saved_file().contains(`"solution": "re"`)
+}
+
+test "after a hangup or SIGTERM, the work is saved and the terminal is put back" {
+  signal: SignalKind = each(:hup, :term)
+  Signals.after(2s, signal)
+  _ = run_with("re")
+  expect Terminal.mode is :normal and Signals.exit_signal == signal
+  expect saved_file().contains(`"solution": "re"`)
+}
+
+test "a puzzle that can't be saved is printed at the end" {
+  Fs.free_bytes = 0
+  expect run_with("re{quit}y{quit}n") == 1
+  expect Stdout.out.contains(`"solution": "re"`)
+}
+
+test "a file that isn't a puzzle is left alone" {
+  Fs.files["p.json"] = copy "shopping list".bytes
+  expect run_with("re{save}{quit}") == 1 and saved_file() == "shopping list"
+  expect Log.lines.any(line => line.contains("can't open the puzzle"))
 }
 
 test "it says so if there's no terminal" {
@@ -43,7 +73,7 @@ test "the writer's lists take the place of the starter lists" {
   Fs.files["a.txt"] = copy "uno due 3".bytes
   Fs.files["b.txt"] = copy "tre".bytes
   Fs.files["c.txt"] = copy "re".bytes
-  Env.arguments = ["-w", "a.txt", "--words", "b.txt", "--pictures", "c.txt"]
+  Env.arguments = ["p.json", "-w", "a.txt", "--words", "b.txt", "--pictures", "c.txt"]
   Stdin.after(1s, "\x11")
   expect main() == 0
   expect Stdout.out.contains("4 words and 1 picture. Left out: 1 entry")
@@ -52,7 +82,7 @@ test "the writer's lists take the place of the starter lists" {
 test "a list that's missing or isn't UTF-8 is reported" {
   Fs.files["latin1.txt"] = [0x63, 0xe8, 0x0a]
   name = each("missing.txt", "latin1.txt")
-  Env.arguments = ["--words", name]
+  Env.arguments = ["p.json", "--words", name]
   expect main() == 1 and Log.lines.any(line => line.contains("word list") and line.contains(name))
 }
 

@@ -1,9 +1,10 @@
 // What the screen shows, and what each key does.
+import io
 import extra/term_ui as ui
 import extra/tui { Style }
 import ./drawing
 import ./editor { Editor }
-import ./puzzle { Side }
+import ./puzzle { Puzzle, Side }
 import ./reading { Place, Reading }
 import ./review { Score }
 
@@ -11,7 +12,7 @@ const label_width = 10
 
 const warning_style = Style { color: :red, bold: true }
 
-pub fn show(edit editor: Editor) {
+pub fn show(edit editor: Editor, save: fn(Puzzle) fails io.Error) {
   ui.intercept_keys(_ => {
     editor.notice.clear()
     false
@@ -24,15 +25,52 @@ pub fn show(edit editor: Editor) {
   })
 
   notes_panel(edit editor)
-  ui.label(editor.notice, style: Style { color: :yellow })
+  ui.text(editor.notice, style: Style { color: :yellow })
   if ui.is_pressed(:char('z'), mods: :ctrl, help: "undo") { editor.undo() }
   if ui.is_pressed(:char('r'), mods: :ctrl, help: "redo") { editor.redo() }
-  if ui.is_pressed(:char('q'), mods: :ctrl, help: "quit") { ui.quit() }
+  if ui.is_pressed(:char('s'), mods: :ctrl, help: "save") { _ = try_save(edit editor, save) }
+  if ui.is_pressed(:char('q'), mods: :ctrl, help: "quit")
+      or ui.is_pressed(:char('c'), mods: :ctrl) {
+    if editor.has_unsaved_changes() { editor.is_confirming_quit = true } else { ui.quit() }
+  }
+
   ui.key_help()
+  if editor.is_confirming_quit { quit_dialog(edit editor, save) }
+}
+
+// Tells the writer how it went, and returns whether the puzzle was saved.
+fn try_save(edit editor: Editor, save: fn(Puzzle) fails io.Error) -> Bool {
+  save(editor.puzzle()) catch e {
+    editor.notice = "Not saved: {e}. If you quit, the puzzle will be printed."
+    return false
+  }
+
+  editor.mark_saved()
+  editor.notice = "Saved."
+  true
+}
+
+fn quit_dialog(edit editor: Editor, save: fn(Puzzle) fails io.Error) {
+  ui.dialog("quit", "Save before you quit?", () => {
+    if ui.is_pressed(:char('y'), help: "save") {
+      editor.is_confirming_quit = false
+      if try_save(edit editor, save) { ui.quit() }
+    }
+
+    if ui.is_pressed(:char('n'), help: "don't save") { ui.quit() }
+
+    // If the dialog didn't take Ctrl-C, that would end the program with no answer given.
+    if ui.is_pressed(:escape, help: "go back") or ui.is_pressed(:char('c'), mods: :ctrl) {
+      editor.is_confirming_quit = false
+    }
+
+    ui.key_help()
+  })
 }
 
 fn readings_panel(edit editor: Editor) {
-  ui.panel("Rebus {editor.puzzle().solution.printed_lengths()}", padding: (1, 0), () => {
+  status = if editor.has_unsaved_changes() { " · unsaved" } else { "" }
+  ui.panel("Rebus {editor.puzzle().solution.printed_lengths()}{status}", padding: (1, 0), () => {
     reading_line(edit editor, :solution, "Solution")
     reading_line(edit editor, :picture, "Pictures")
 

@@ -27,7 +27,9 @@ fn Desk.new(columns: Int = 80, rows: Int = 24) -> Desk {
 
 fn Desk.press(edit self, keys: Str) -> Frame {
   @session.send_keys(keys)
-  @session.render((edit provider) => with ui.View = edit provider { show(edit @editor) })
+  @session.render((edit provider) => with ui.View = edit provider {
+    show(edit @editor, _ => {})
+  })
 }
 
 fn screen_after(keys: Str) -> Text {
@@ -142,6 +144,18 @@ test "a new edit can't be followed by a redo" {
   expect readings_after("{undo}re{undo}a{redo}") == ("ra", "ra")
 }
 
+test "the title says when there are unsaved changes" {
+  expect screen_after(each("re", "re\x13{undo}", page_up, "\t\tx")).contains("unsaved")
+  expect not screen_after(each("", "re\x13", "r{undo}", "\t")).contains("unsaved")
+}
+
+test "quitting with unsaved changes asks first" {
+  var desk = Desk.new()
+  expect desk.press("re{each("\x11", "\x03")}").text().contains("Save before you quit?")
+  expect not desk.press(each("\x1b", "\x03")).text().contains("Save before you quit?")
+  expect not desk.session.has_quit()
+}
+
 test "a long line scrolls to keep the cursor in view" {
   var desk = Desk.new(columns: 40)
   frame = desk.press("{"ab ".repeat(30)}fine")
@@ -180,7 +194,7 @@ const typing_keys: List<Text> = [
 
 // The tests' own idea of a phrase's words, which shares nothing with the program's.
 fn plain_words(phrase: Str) -> List<Text> {
-  bare = phrase.replace("è", "e").replace("É", "e").lower_ascii()
+  bare = phrase.replace("è", "e").replace("É", "e").replace("é", "e").lower_ascii()
   bare.replace("'", " ").replace(",", " ").words().map(word => Text(word))
 }
 
