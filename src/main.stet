@@ -1,4 +1,5 @@
 // rebus PUZZLE [--words FILE]... [--pictures FILE]...
+// rebus PUZZLE --print
 //
 // An editor for rebuses, which keeps two phrases on one string of letters.
 import cli
@@ -6,6 +7,7 @@ import io
 import screen_io { ScreenIo }
 import terminal
 import extra/term_ui as ui
+import ./card { card }
 import ./editor { Editor }
 import ./lexicon { WordLists }
 import ./puzzle_file
@@ -18,6 +20,7 @@ data Options {
   puzzle: cli.File,
   words: List<cli.File>,     // a list of words for the solution
   pictures: List<cli.File>,  // a list of things that can be drawn
+  print: Bool,               // print the puzzle, and don't open the editor
 }
 
 Options is cli.Cli {
@@ -69,7 +72,20 @@ fn keep_unsaved_work(edit state: State, ending: ui.Ending) {
   }
 }
 
+fn print_puzzle(path: Path) {
+  puzzle = puzzle_file.decode(io.read(path)) catch e {
+    fail Failure { message: "can't open the puzzle: {e}" }
+  }
+
+  io.write_stdout(card(puzzle)) catch e { fail Failure { message: "output was lost: {e}" } }
+}
+
 fn run(options: Options) -> u8 {
+  if options.print {
+    print_puzzle(options.puzzle.path())
+    return 0
+  }
+
   (storage, puzzle) = Storage.open(options.puzzle.path()) catch e {
     fail Failure { message: "can't open the puzzle: {e}" }
   }

@@ -89,3 +89,15 @@ test "a list that's missing or isn't UTF-8 is reported" {
 test "every entry of the starter lists can be used" {
   expect WordLists.new([starter_words], [starter_pictures]).skipped == 0
 }
+
+test "--print writes the puzzle as text, and needs no terminal" {
+  Terminal.attached = false
+  Env.arguments = ["p.json", "--print"]
+  expect main() == 1
+
+  file = `{"pictures":"L amo re","solution":"L'amore","notes":"A hook.\nA king.","added_limit":4}`
+  Fs.files["p.json"] = copy file.bytes
+  expect main() == 0
+  expect Stdout.out
+    == "Rebus (1'5)\nPictures: L amo re\nSolution: L'amore\nDrawing notes:\n  A hook.\n  A king.\n"
+}
