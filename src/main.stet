@@ -51,6 +51,7 @@ fn run_on_screen(edit state: State) -> ui.Ending {
       view.show(edit draft.editor, puzzle => draft.storage.save(puzzle))
     })
   }) catch e {
+    keep_unsaved_work(edit state, :interrupted)
     fail Failure { message: "can't use the terminal: {e}" }
   }
 

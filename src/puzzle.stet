@@ -100,7 +100,9 @@ fn erase_in(edit own: Reading, edit other: Reading, place: Place) {
 
 pub fn Puzzle.toggle_pin(edit self, side: Side, word: Span) {
   match side {
+    // allow(slow-guard): it looks at one word, once for a key.
     :picture => @picture.toggle_pin(word)
+    // allow(slow-guard): as above.
     :solution => @solution.toggle_pin(word)
   }
 }

@@ -138,7 +138,7 @@ const suggestion_columns = [
 
 fn suggestions_panel(edit editor: Editor) {
   board = copy editor.board
-  ui.panel("Suggestions for the {board.target.title}", height: :fill, padding: (1, 0), () => {
+  ui.panel("Suggestions for the {board.target.title} (↑↓)", height: :fill, padding: (1, 0), () => {
     if board.puzzle.solution.size() == 0 { return ui.text(welcome, style: ui.theme().muted) }
     if board.suggestions.is_empty() {
       return ui.text(
