@@ -1,9 +1,41 @@
 # Notes
 
+## Open questions
+- **What's a stranded letter?** Taken as one that's in no listed or pinned word, and isn't an added letter. Suggestions may have some, to show where a word is missing, and those come last.
+- **Is the limit on added letters for the whole puzzle, or for each picture?** Taken as the whole puzzle. It starts at 4.
+- **Should the other reading be divided again at each key?** Taken as no. Its letters change at once, but its spaces move only when the writer uses a suggestion.
+- **How is an elision counted?** As two words with the apostrophe between them, so "L'amore" is (1'5). Any other punctuation is printed as a space.
+
 ## Rules that must always hold
 1. My two readings always have the same letters in the same order, ignoring accents and punctuation.
 2. A suggestion never splits, joins or respells a word that I've pinned.
 3. A suggested picture reading never has more added letters than my limit.
 4. The word lengths that are shown, saved and printed are exactly those of my solution.
-5. No better division is passed over: of those that strand equally few letters, the ones that share fewer breaks with my other reading come first.
+5. Of the suggestions that strand equally few letters, the ones that share fewer breaks with my other reading come first.
 6. A saved puzzle opens as I left it, and saving never writes over somebody else's changes.
+
+## Other rules
+Typing
+- The letters are A to Z, with any accent. Digits and other letters, such as ß, are refused, and so is a whole paste that has one. The drawing notes take anything.
+- A letter reaches the other reading small and without its accent, and joins the word before it.
+- Added letters and pinned words are always kept apart from their neighbors, by a space if nothing else.
+- Changing a pinned word's letters from either reading, or splitting it, unpins it and says so.
+- The writer may type more added letters than the limit, and is warned.
+
+Word lists
+- A list's phrases are split into words. An entry with a character that can't be typed is left out, and counted at the start.
+- A picture's name may be used in the solution too.
+- If words differ only in accents or case, the first that's listed is suggested.
+- A word that ends in a consonant and an apostrophe, such as l', is used only before a vowel or an h.
+
+Suggestions
+- The best 50 are listed, and the one that's in use is ticked.
+- The letters left between two words never contain a whole listed word. To have RE as added letters when "re" is a picture, type it and pin it.
+- From left to right, each such group is added if the limit has room for all of it, and otherwise stranded.
+- Pinned added letters count toward the limit. If they alone are over it, no picture reading is suggested.
+- A word that a suggestion doesn't move keeps its accents and punctuation. Punctuation at a break that's removed is dropped.
+
+Saving
+- Ctrl-Q and Ctrl-C ask before leaving unsaved changes. If the terminal closes or a signal stops the program, they're saved.
+- A file that another program has changed isn't replaced. After any failed save, the unsaved puzzle is printed on quitting, and the exit code is 1.
+- The file is JSON. One whose readings differ, or that has an unknown field, isn't opened. Its word lengths are always counted again.
