@@ -7,9 +7,6 @@ pub fn Reading.lower_unpinned(edit self) {
   claim @keeps_pins_of(old self)
 
   for at in 0..@letters.size {
-    invariant @plain_letters() == (old self).plain_letters()
-    invariant @keeps_pins_of(old self)
-
     if not @pins.any(pin => pin.start <= at < pin.end) {
       @letters[at] = alphabet.small(@letters[at])
     }

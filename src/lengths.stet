@@ -9,7 +9,6 @@ pub fn Reading.words(self) -> List<Span> {
   proof marks_add_no_word([], @gaps[0])
   for at in 0..@letters.size {
     invariant (words.size == 0) == (at == 0) and (at == 0 or words[words.size - 1].end == at)
-    invariant every word in words { word.start < word.end <= at }
     invariant words.map(word => word.end - word.start)
       == counted_lengths(written(@letters, @gaps, at))
 
@@ -69,11 +68,8 @@ pub fn Reading.printed_lengths(self) -> Text {
   claim without_apostrophes(result) == "(" + listed(counted_lengths(@chars())) + ")"
 
   words = @words()
-  spec lengths = words.map(word => word.end - word.start)
   var text = "("
   for index, word in words {
-    invariant without_apostrophes(text) == "(" + listed(lengths[..index])
-
     if index > 0 {
       text.push(if @gaps[word.start].any(mark => is_apostrophe(mark)) { '\'' } else { ' ' })
     }

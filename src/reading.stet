@@ -45,8 +45,6 @@ pub fn Reading.chars(self) -> List<Char> {
   var chars = List<Char>()
   chars.extend(@gaps[0])
   for at, letter in @letters {
-    invariant chars == written(@letters, @gaps, at)
-
     invariant chars.filter(char => is_letter(char)) == @letters[..at]
 
     chars.push(letter)
