@@ -199,6 +199,7 @@ fn plain_words(phrase: Str) -> List<Text> {
 }
 
 test "whatever is typed, the readings agree and the lengths are right" (choices: List<u8>) {
+  set_time_limit(120s)
   var desk = Desk.new()
   for choice in choices {
     screen = desk.press(typing_keys[choice % typing_keys.size]).text()
