@@ -5,6 +5,7 @@
 - **Is the limit on added letters for the whole puzzle, or for each picture?** Taken as the whole puzzle. It starts at 4.
 - **Should the other reading be divided again at each key?** Taken as no. Its letters change at once, but its spaces move only when the writer uses a suggestion.
 - **How is an elision counted?** As two words with the apostrophe between them, so "L'amore" is (1'5). Any other punctuation is printed as a space.
+- **Should an apostrophe that isn't an elision be printed too?** Taken as yes if it's between two words, even beside a space. So "un po' di" is (2 2'2), and "un po'" is (2 2).
 
 ## Rules that must always hold
 1. My two readings always have the same letters in the same order, ignoring accents and punctuation.

@@ -4,6 +4,7 @@ part of reading
 pub fn Reading.words(self) -> List<Span> {
   claim every word in result { word.start < word.end <= @letters.size }
   claim result.map(word => word.end - word.start) == counted_lengths(@chars())
+  claim result.map(word => separator_for(@gaps[word.start])) == separators(@chars())
 
   var words = List<Span>()
   proof marks_add_no_word([], @gaps[0])
@@ -11,6 +12,9 @@ pub fn Reading.words(self) -> List<Span> {
     invariant (words.size == 0) == (at == 0) and (at == 0 or words[words.size - 1].end == at)
     invariant words.map(word => word.end - word.start)
       == counted_lengths(written(@letters, @gaps, at))
+    invariant every word in words { word.start < word.end <= at }
+    invariant words.map(word => separator_for(@gaps[word.start]))
+      == separators(written(@letters, @gaps, at))
 
     proof one_more_letter(@letters, @gaps, at)
 
@@ -42,6 +46,9 @@ spec fn with_longer_last(lengths: [Int]) -> [Int] {
 
 proof fn marks_add_no_word(chars: [Char], marks: [Mark]) {
   claim counted_lengths(chars + marks) == counted_lengths(chars)
+  claim separators(chars + marks) == separators(chars)
+  claim has_apostrophe_since_last_letter(chars + marks)
+    == (has_apostrophe_since_last_letter(chars) or marks.any(mark => is_apostrophe(mark)))
 
   if marks.size > 0 { marks_add_no_word(chars, marks[..marks.size - 1]) }
 }
@@ -55,7 +62,15 @@ proof fn one_more_letter(letters: [Letter], gaps: [List<Mark>], at: Int) {
       with_longer_last(counted_lengths(written(letters, gaps, at)))
     }
 
+  claim separators(written(letters, gaps, at + 1))
+    == separators(written(letters, gaps, at))
+      + if at == 0 or gaps[at].size > 0 { [separator_for(gaps[at])] } else { [] }
+
   marks_add_no_word(written(letters, gaps, at) + [letters[at]], gaps[at + 1])
+  marks_add_no_word(
+    if at == 0 { [] } else { written(letters, gaps, at - 1) + [letters[at - 1]] },
+    gaps[at],
+  )
   if gaps[at].last() is some(mark) {
     prove written(letters, gaps, at).last() == mark
     prove not is_letter(mark)
@@ -64,8 +79,9 @@ proof fn one_more_letter(letters: [Letter], gaps: [List<Mark>], at: Int) {
 
 // The word lengths as a puzzle magazine prints them, such as (1'5 2 4) for "L'amore di papà".
 pub fn Reading.printed_lengths(self) -> Text {
-  // **Exact lengths.** The numbers are those that a solver would count in the written phrase.
-  claim without_apostrophes(result) == "(" + listed(counted_lengths(@chars())) + ")"
+  // **Exact lengths.** The numbers are those that a solver would count in the written phrase, and
+  // two are joined by an apostrophe just where one stands between their words.
+  claim result == "(" + listed(counted_lengths(@chars()), separators(@chars())) + ")"
 
   words = @words()
   var text = "("
@@ -80,13 +96,28 @@ pub fn Reading.printed_lengths(self) -> Text {
   text + ")"
 }
 
-spec fn without_apostrophes(text: [u8]) -> [u8] {
-  text.map(byte => if byte == '\'' { ' ' } else { byte })
-}
-
-// The numbers in decimal, with a space between each two.
-spec fn listed(numbers: [Int]) -> [u8] {
+// The numbers in decimal. Each but the first has its separator before it.
+spec fn listed(numbers: [Int], between: [u8]) -> [u8] {
   last = numbers.last() else return []
   if numbers.size == 1 { return signed_decimal(last) }
-  listed(numbers[..numbers.size - 1]) + " " + signed_decimal(last)
+  separator = between.get(numbers.size - 1) else return []
+  listed(numbers[..numbers.size - 1], between) + [separator] + signed_decimal(last)
+}
+
+// For each word of a written phrase, what is printed before its length.
+spec fn separators(chars: [Char]) -> [u8] {
+  last = chars.last() else return []
+  front = chars[..chars.size - 1]
+  if not is_letter(last) or ends_in_letter(front) { return separators(front) }
+  separators(front) + [if has_apostrophe_since_last_letter(front) { '\'' } else { ' ' }]
+}
+
+spec fn has_apostrophe_since_last_letter(chars: [Char]) -> Bool {
+  last = chars.last() else return false
+  if is_letter(last) { return false }
+  last is '\'' | '’' or has_apostrophe_since_last_letter(chars[..chars.size - 1])
+}
+
+spec fn separator_for(gap: [Mark]) -> u8 {
+  if gap.any(mark => is_apostrophe(mark)) { '\'' } else { ' ' }
 }

@@ -198,6 +198,17 @@ fn plain_words(phrase: Str) -> List<Text> {
   bare.replace("'", " ").replace(",", " ").words().map(word => Text(word))
 }
 
+fn expected_lengths(phrase: Str) -> Text {
+  var lengths = ""
+  for piece in phrase.split('\'') {
+    numbers = plain_words(piece).map(word => "{word.size}").join(" ")
+    if not lengths.is_empty() and not numbers.is_empty() { lengths.add("'") }
+    lengths.add(numbers)
+  }
+
+  "({lengths})"
+}
+
 test "whatever is typed, the readings agree and the lengths are right" (choices: List<u8>) {
   set_time_limit(120s)
   var desk = Desk.new()
@@ -206,10 +217,8 @@ test "whatever is typed, the readings agree and the lengths are right" (choices:
     words = plain_words(desk.editor.puzzle().solution.text())
     expect plain_words(desk.editor.puzzle().picture.text()).join("") == words.join("")
     expect desk.editor.puzzle().reading(desk.editor.side()).has_place(desk.editor.cursor)
-    lengths = words.map(word => "{word.size}").join(" ")
-    if lengths.size < 60 {
-      expect screen.replace("'", " ").contains("Rebus ({lengths})")
-    }
+    lengths = expected_lengths(desk.editor.puzzle().solution.text())
+    if lengths.size < 62 { expect screen.contains("Rebus {lengths}") }
   }
 }
 
