@@ -35,6 +35,7 @@ Suggestions
 - From left to right, each such group is added if the limit has room for all of it, and otherwise stranded.
 - Pinned added letters count toward the limit. If they alone are over it, no picture reading is suggested.
 - A word that a suggestion doesn't move keeps its accents and punctuation. Punctuation at a break that's removed is dropped.
+- The marks that open a word, as in 'na or «re, are those after the last space before it. If there's no space, they're all but the first.
 
 Saving
 - Ctrl-Q and Ctrl-C ask before leaving unsaved changes. If the terminal closes or a signal stops the program, they're saved.

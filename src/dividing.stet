@@ -4,7 +4,7 @@ part of reading
 // Makes small every capital that isn't in a pinned word.
 pub fn Reading.lower_unpinned(edit self) {
   claim @plain_letters() == (old self).plain_letters()
-  claim @keeps_pins_of(old self)
+  claim @keeps_pins_of(old self) and @gaps == old @gaps
 
   for at in 0..@letters.size {
     if not @pins.any(pin => pin.start <= at < pin.end) {
@@ -19,7 +19,9 @@ pub fn Reading.write_word(edit self, start: Size, word: [Letter], take gap: List
   proved require @is_unpinned(start, start + word.size)
   proved require gap.size > 0 or start + word.size == @letters.size
   claim @letters == (old @letters)[..start] + word + (old @letters)[start + word.size..]
-  claim @keeps_pins_of(old self)
+  claim @pins == old @pins
+  claim @gaps[start + word.size] == old gap
+  claim every at, marks in @gaps { start < at <= start + word.size or marks == (old @gaps)[at] }
 
   for offset, letter in word {
     @letters[start + offset] = letter
@@ -33,6 +35,16 @@ pub fn Reading.write_word(edit self, start: Size, word: [Letter], take gap: List
 // Reading.
 pub spec fn Reading.keeps_pins_of(self, before: Reading) -> Bool {
   @pins == before.pins and @letters.size == before.letters.size and every pin in @pins {
-    every at in pin.start..pin.end { @letters[at] == before.letters[at] }
+    (every at in pin.start..pin.end { @letters[at] == before.letters[at] })
+      // This has the apostrophe of l' or po'.
+      and @gaps[pin.end] == before.gaps[pin.end]
+      // This has the apostrophe of 'na.
+      and keeps_opening(@gaps[pin.start], before.gaps[pin.start])
   }
+}
+
+// Whether a gap still ends with the marks that opened the next word: those after its last space,
+// or if it had no space, all but the first.
+pub spec fn keeps_opening(gap: [Mark], before: [Mark]) -> Bool {
+  before.size == 0 or gap.ends_with(before[(before.find_last(' ') else 0) + 1..])
 }

@@ -5,7 +5,7 @@ import ./alphabet { Letter, Mark, is_apostrophe, is_capital, plain }
 import ./lexicon { Ending, WordLists }
 import ./pieces { Piece, fits }
 import ./puzzle { Puzzle, Side }
-import ./reading { Reading, Span, is_word }
+import ./reading { Reading, Span, is_word, keeps_opening }
 import ./routes { Route }
 
 // What every suggestion for this side of the puzzle has to be.
@@ -94,11 +94,14 @@ fn spell(piece: Piece, start: Size, base: Reading, side: Side, is_added: Bool) -
 fn gap_after(piece: Piece, start: Size, base: Reading) -> List<Mark> {
   proved require fits(piece, start, base)
   claim result.size > 0 or piece.end == base.letters.size
+  claim keeps_opening(result, base.gaps[piece.end])
 
   current = base.gaps[piece.end]
   if is_word(base.gaps, Span { start, end: piece.end }) { return current }
 
-  var gap = current.filter(mark => not is_apostrophe(mark))
+  // The marks from here on open the next word, as in 'na, and stay with it.
+  opening = min((current.find_last(' ') else 0) + 1, current.size)
+  var gap = current[..opening].filter(mark => not is_apostrophe(mark))
   if gap.is_empty() and piece.end < base.size() { gap.push(' ') }
   ending: Ending = if piece.kind is :listed(word) { word.ending } else { :whole }
   match ending {
@@ -107,5 +110,5 @@ fn gap_after(piece: Piece, start: Size, base: Reading) -> List<Mark> {
     :truncated => gap.insert(0, '\'')
   }
 
-  gap
+  gap + current[opening..]
 }

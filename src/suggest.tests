@@ -40,6 +40,25 @@ test "a pinned word stays, even if it's in no list" {
   expect suggested(puzzle, :picture) == ["rosa rió RO mano"]
 }
 
+test "a pinned word keeps its apostrophe when its neighbors are divided again" {
+  (phrase, word, expected) = each(
+    ("l'a more", 0, "l'amore"),
+    ("u n po' d i", 2, "un po' di"),
+    ("ro sa 'na ca se", 2, "rosa 'na case"),
+    ("ro sa,'na", 2, "rosa,'na"),
+    ("unpo ’na", 1, "un po' ’na"),
+  )
+
+  var puzzle = puzzle_of(phrase, phrase)
+  puzzle.toggle_pin(:solution, puzzle.solution.words()[word])
+  expect suggested(puzzle, :solution)[0] == expected
+}
+
+test "a word that stays keeps the marks that open it, though the word before it moves" {
+  (phrase, expected) = each(("ro sa 'un", "rosa 'un"), ("dil «amore»", "di l'«amore»"))
+  expect suggested(puzzle_of(phrase, phrase), :solution)[0] == expected
+}
+
 test "pinned added letters count toward the limit, wherever they are" {
   var puzzle = puzzle_of("casedia MO re", "casediamore", added_limit: 3)
   puzzle.toggle_pin(:picture, Span { start: 7, end: 9 })
