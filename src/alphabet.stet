@@ -49,8 +49,8 @@ pub fn bare_small(letter: Letter) -> Letter {
   Char(plain(letter))
 }
 
-pub fn bare_capital(letter: Letter) -> Letter {
-  claim plain(result) == plain(letter)
+fn bare_capital(letter: Letter) -> Letter {
+  claim plain(result) == plain(letter) and is_capital(result)
 
   Char(plain(letter)).upper_ascii()
 }
@@ -61,6 +61,14 @@ pub fn small(letter: Letter) -> Letter {
 
   lower = unicode.lower_char(letter)
   if base(lower) == plain(letter) { lower } else { bare_small(letter) }
+}
+
+// Keeps the accent, if Unicode has a capital with it.
+pub fn capital(letter: Letter) -> Letter {
+  claim plain(result) == plain(letter) and is_capital(result)
+
+  upper = unicode.upper_char(letter)
+  if plain(upper) == plain(letter) and is_capital(upper) { upper } else { bare_capital(letter) }
 }
 
 // Returns none for a character that's neither a letter, a space nor punctuation.

@@ -77,8 +77,6 @@ fn spell(piece: Piece, start: Size, base: Reading, side: Side, is_added: Bool) -
   claim side is :solution or is_added or capitals(result) == 0
 
   current = base.letters[start..piece.end]
-  if is_added { return current.map(letter => alphabet.bare_capital(letter)) }
-
   word = if is_word(base.gaps, Span { start, end: piece.end }) {
     copy current
   } else if piece.kind is :listed(listed) {
@@ -87,6 +85,7 @@ fn spell(piece: Piece, start: Size, base: Reading, side: Side, is_added: Bool) -
     current.map(letter => alphabet.bare_small(letter))
   }
 
+  if is_added { return word.map(letter => alphabet.capital(letter)) }
   if side is :picture { word.map(letter => alphabet.small(letter)) } else { word }
 }
 

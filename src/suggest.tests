@@ -59,6 +59,11 @@ test "a word that stays keeps the marks that open it, though the word before it 
   expect suggested(puzzle_of(phrase, phrase), :solution)[0] == expected
 }
 
+test "added letters that stay keep their accents" {
+  expect suggested(puzzle_of("È rosa", "erosa"), :picture)[0] == "È rosa"
+  expect suggested(puzzle_of("èrosa", "erosa"), :picture)[0] == "E rosa"
+}
+
 test "pinned added letters count toward the limit, wherever they are" {
   var puzzle = puzzle_of("casedia MO re", "casediamore", added_limit: 3)
   puzzle.toggle_pin(:picture, Span { start: 7, end: 9 })
