@@ -1,5 +1,3 @@
-import ./review { Review, Score }
-
 const words = "rosario romano case di amore l' un po' città Roma alta"
 const pictures = "rosa oro mano sedia re amo Caffè"
 
@@ -74,106 +72,4 @@ test "pinned added letters count toward the limit, wherever they are" {
 
 test "an empty puzzle has no suggestions" {
   expect suggested(Puzzle.new(), each(Side.all)).is_empty()
-}
-
-// The rest compares the search with a slow model, which tries every way to place the spaces. With
-// only two letters, words overlap all the time.
-data Cell { is_b: Bool, breaks_picture: Bool, breaks_solution: Bool, is_capital: Bool, pins: u8 }
-
-type Cells = List<Cell> where 1 <= it.size <= 9
-type Spelling = List<Bool> where 1 <= it.size <= 4
-type Limit = Int where 0 <= it <= 10
-
-fn puzzle_from(cells: Cells, side: Side, limit: Limit) -> Puzzle {
-  var picture = "", solution = ""
-  for cell in cells {
-    letter = if cell.is_b { "b" } else { "a" }
-    picture.add(if cell.is_capital { letter.upper_ascii() } else { Text(letter) })
-    solution.add(letter)
-    if cell.breaks_picture { picture.add(" ") }
-    if cell.breaks_solution { solution.add(" ") }
-  }
-
-  var puzzle = puzzle_of(picture.trim(), solution.trim(), limit)
-  for word in copy puzzle.reading(side).words() {
-    if cells[word.start].pins % 4 == 1 { puzzle.toggle_pin(side, word) }
-  }
-
-  puzzle
-}
-
-// Returns the text and the score of the division that has these word ends, if it's allowed.
-fn model_division(ends: [Int], puzzle: Puzzle, side: Side, listed: [Text]) -> (Score, Text)? {
-  current = puzzle.reading(side)
-  letters = current.text().replace(" ", "")
-  spans = List.filled_by(ends.size, i => Span {
-    start: if i == 0 { 0 } else { ends[i - 1] },
-    end: ends[i],
-  })
-
-  if not current.pins.all(pin => spans.has(pin)) { return none }
-
-  var score = Score { words: spans.size }, parts = List<Text>(), follows_leftover = false
-  if side is :picture {
-    score.added =
-      current.pins.sum(pin => letters[pin.start..pin.end].bytes.count(byte => byte < 'a'))
-    if score.added > puzzle.added_limit { return none }
-  }
-
-  for span in spans {
-    var part = Text(letters[span.start..span.end])
-    is_pinned = current.pins.has(span)
-    if not is_pinned { part = part.lower_ascii() }
-    is_leftover = not is_pinned and not listed.has(part)
-    if is_leftover {
-      if follows_leftover or listed.any(word => part.contains(word)) { return none }
-      if side is :picture and score.added + part.size <= puzzle.added_limit {
-        score.added += part.size
-        part = part.upper_ascii()
-      } else {
-        score.stranded += part.size
-      }
-    }
-
-    if span.start > 0 and puzzle.reading(side.other()).gaps[span.start].size > 0 {
-      score.shared_breaks += 1
-    }
-
-    follows_leftover = is_leftover
-    parts.push(part)
-  }
-
-  (score, parts.join(" "))
-}
-
-test "the suggestions are the best of all divisions, in order" (
-  cells: Cells,
-  side: Side,
-  limit: Limit,
-  spellings: List<Spelling>,
-) {
-  puzzle = puzzle_from(cells, side, limit)
-  listed = spellings.map(word => word.map(is_b => if is_b { "b" } else { "a" }).join(""))
-  var allowed = List<(Score, Text)>()
-  for spaces in 0..(1 << (cells.size - 1)) {
-    var ends = List<Int>()
-    for end in 1..cells.size {
-      if (spaces >> (end - 1)) % 2 == 1 { ends.push(end) }
-    }
-
-    if model_division(ends + [cells.size], puzzle, side, listed) is some(found) {
-      allowed.push(found)
-    }
-  }
-
-  count = each(3, 300)
-  lists = WordLists.new([], listed)
-  found = suggestions(puzzle, side, lists, count).map(suggestion => {
-    (Review.of(suggestion, side, puzzle.reading(side.other()), lists).score, suggestion.text())
-  })
-
-  expect found.all(
-    one => allowed.count(other => other == one) == 1 and found.count(other => other == one) == 1
-  )
-  expect found.map(one => one.0) == allowed.map(one => one.0).sorted().first_items(count)
 }

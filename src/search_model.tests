@@ -1,0 +1,248 @@
+// Compares the search with a slow model, which tries every way to place the spaces. The model is
+// written from NOTES.md, and calls none of the program's code for letters, lists or scores.
+import ./lexicon { WordLists }
+import ./puzzle { Puzzle, Side }
+import ./reading { Reading, Span }
+import ./review { Review, Score }
+import ./suggest { suggestions }
+
+// A vowel, a consonant and an h, each as small, accented, capital and accented capital. With so few
+// letters, words overlap all the time.
+const forms: List<Text> = ["aàAÀ", "bḃBḂ", "hĥHĤ"]
+
+data Glyph { letter: u8, has_accent: Bool, is_capital: Bool }
+
+fn Glyph.char(self) -> Char {
+  // An h is rare, so that long words still match.
+  row = forms[if @letter % 7 == 6 { 2 } else { @letter % 2 }]
+  row.char_list()[(if @has_accent { 1 } else { 0 }) + (if @is_capital { 2 } else { 0 })]
+}
+
+// Returns the text with each letter in another form, chosen by the position of the one that it has.
+fn in_form(text: Str, choices: [Int; 4]) -> Text {
+  var changed = ""
+  for char in text.chars {
+    row = forms.map(row => row.char_list()).first_where(row => row.has(char)) else panic("a letter")
+    changed.push_char(row[choices[row.find(char) else panic("it's there")]])
+  }
+
+  changed
+}
+
+fn bare(text: Str) -> Text { in_form(text, [0, 0, 0, 0]) }
+
+fn lower(text: Str) -> Text { in_form(text, [0, 1, 0, 1]) }
+
+fn upper(text: Str) -> Text { in_form(text, [2, 3, 2, 3]) }
+
+// What a gap has, and what it becomes after a new word of each kind.
+table Gap    | marks: Str | whole: Str | elided: Str | truncated: Str {
+  empty      | ""         | " "        | "'"         | "' "
+  space      | " "        | " "        | "'"         | "' "
+  apostrophe | "'"        | " "        | "'"         | "' "
+  curly      | "’"        | " "        | "'"         | "' "
+  closing    | "' "       | " "        | "'"         | "' "
+  opening    | " '"       | " '"       | "''"        | "' '"
+  comma      | ", "       | ", "       | "'"         | "', "
+  quote      | " «"       | " «"       | "'«"        | "' «"
+  hyphen     | "-"        | "-"        | "'"         | "'-"
+}
+
+// How one reading writes a letter, and what follows it.
+data Writing { has_accent: Bool, is_capital: Bool, ends_word: Bool, gap: Gap, pins: u8 }
+
+data Cell { letter: u8, picture: Writing, solution: Writing }
+
+data Entry { glyphs: Glyphs, has_apostrophe: Bool, is_picture: Bool }
+
+type Cells = List<Cell> where 1 <= it.size <= 9
+type Glyphs = List<Glyph> where 1 <= it.size <= 4
+type Limit = Int where 0 <= it <= 10
+
+fn reading_from(cells: Cells, first_gap: Gap, side: Side) -> Reading {
+  var text = Text(first_gap.marks)
+  for cell in cells {
+    Writing { has_accent, is_capital, ends_word, gap, .. } = if side is :picture {
+      cell.picture
+    } else {
+      cell.solution
+    }
+
+    text.push_char(Glyph { letter: cell.letter, has_accent, is_capital }.char())
+    if ends_word {
+      text.add(if gap is :empty { " " } else { gap.marks })
+    }
+  }
+
+  Reading.parse(text) catch _ { panic("these are all letters and marks") }
+}
+
+fn puzzle_from(cells: Cells, first_gap: Gap, limit: Limit) -> Puzzle {
+  picture = reading_from(cells, first_gap, :picture)
+  solution = reading_from(cells, first_gap, :solution)
+  var puzzle = Puzzle.of(picture, solution, limit) else panic("they have the same letters")
+  for side in Side.all {
+    for word in copy puzzle.reading(side).words() {
+      cell = cells[word.start]
+      pins = if side is :picture { cell.picture.pins } else { cell.solution.pins }
+      if pins % 4 == 1 { puzzle.toggle_pin(side, word) }
+    }
+  }
+
+  puzzle
+}
+
+fn text_of(chars: [Char]) -> Text { chars.map(char => "{char}").join("") }
+
+fn Entry.spelling(self) -> Text { text_of(@glyphs.map(glyph => glyph.char())) }
+
+fn Entry.line(self) -> Text {
+  @spelling() + if @has_apostrophe { "'" } else { "" }
+}
+
+fn Entry.is_elided(self) -> Bool { @has_apostrophe and not bare(@spelling()).ends_with("a") }
+
+type Model {
+  puzzle: Puzzle,
+  side: Side,
+  // For each span that makes a word, the first entry that can stand there.
+  listed: Map<Span, Entry>,
+}
+
+fn Model.new(puzzle: Puzzle, side: Side, entries: [Entry]) -> Model {
+  var usable = entries.filter(entry => entry.is_picture)
+  if side is :solution {
+    usable = entries.filter(entry => not entry.is_picture) + usable
+  }
+
+  letters = bare(text_of(puzzle.solution.letters))
+  var listed = Map<Span, Entry>()
+  for entry in usable {
+    word = bare(entry.spelling())
+    for start in 0..letters.size {
+      rest = letters[start..].strip_prefix(word) else continue
+      if entry.is_elided() and not rest.starts_with("a") and not rest.starts_with("h") { continue }
+      _ = listed.get_or_insert(Span { start, end: start + word.size }, entry)
+    }
+  }
+
+  Model { puzzle, side, listed }
+}
+
+fn Model.current(self) -> read Reading { @puzzle.reading(@side) }
+
+// Whether the writer already has this word.
+fn Model.stays(self, span: Span) -> Bool {
+  (span.start == 0 or @current().gaps[span.start].size > 0)
+    and (span.end == @current().letters.size or @current().gaps[span.end].size > 0)
+    and @current().gaps[span.start + 1..span.end].all(gap => gap.is_empty())
+}
+
+// Returns a word of a suggestion, with the marks that follow it.
+fn Model.written(self, span: Span, is_added: Bool) -> Text {
+  var word = text_of(@current().letters[span.start..span.end])
+  marks = text_of(@current().gaps[span.end])
+  if @current().pins.has(span) { return word + marks }
+
+  entry = @listed.get(span)
+  if not @stays(span) { word = entry.map(found => found.spelling()) else bare(word) }
+  if @side is :picture {
+    word = if is_added { upper(word) } else { lower(word) }
+  }
+
+  if @stays(span) { return word + marks }
+
+  gap = Gap.all.first_where(gap => gap.marks == marks) else panic("it's in the table")
+  after = match entry {
+    some(found) if found.is_elided() => gap.elided
+    some(found) if found.has_apostrophe => gap.truncated
+    else => gap.whole
+  }
+
+  // No space is added at the end of the phrase.
+  word
+    + if span.end == @current().letters.size and not marks.has(' ') { after.trim() } else { after }
+}
+
+// Returns the score and the text of the division into these spans, if it's allowed.
+fn Model.division(self, spans: [Span]) -> (Score, Text)? {
+  if not @current().pins.all(pin => spans.has(pin)) { return none }
+
+  var score = Score { words: spans.size }
+  if @side is :picture {
+    capitals = "AÀBḂHĤ".char_list()
+    score.added = @current().pins.sum(pin => {
+      @current().letters[pin.start..pin.end].count(letter => capitals.has(letter))
+    })
+
+    if score.added > @puzzle.added_limit { return none }
+  }
+
+  var leftovers = List<Span>(), added = List<Span>()
+  for span in spans {
+    if span.start > 0 and @puzzle.reading(@side.other()).gaps[span.start].size > 0 {
+      score.shared_breaks += 1
+    }
+
+    if @current().pins.has(span) or @listed.has(span) { continue }
+    if leftovers.last()?.end == span.start { return none }
+    if @listed.any((word, _) => span.start <= word.start and word.end <= span.end) { return none }
+    leftovers.push(span)
+
+    size = span.end - span.start
+    if @side is :picture and score.added + size <= @puzzle.added_limit {
+      score.added += size
+      added.push(span)
+    } else {
+      score.stranded += size
+    }
+  }
+
+  words = spans.map(span => @written(span, added.has(span)))
+  (score, text_of(@current().gaps[0]) + words.join(""))
+}
+
+fn Model.divisions(self) -> List<(Score, Text)> {
+  size = @current().letters.size
+  var allowed = List<(Score, Text)>()
+  for spaces in 0..(1 << (size - 1)) {
+    var spans = List<Span>(), start = 0
+    for end in 1..=size {
+      if end < size and (spaces >> (end - 1)) % 2 == 0 { continue }
+      spans.push(Span { start, end })
+      start = end
+    }
+
+    if @division(spans) is some(found) { allowed.push(found) }
+  }
+
+  allowed
+}
+
+test "the suggestions are the best of all divisions, in order" (
+  cells: Cells,
+  first_gap: Gap,
+  limit: Limit,
+  entries: List<Entry>,
+) {
+  puzzle = puzzle_from(cells, first_gap, limit)
+  lists = WordLists.new(
+    entries.filter(entry => not entry.is_picture).map(entry => entry.line()),
+    entries.filter(entry => entry.is_picture).map(entry => entry.line()),
+  )
+
+  for side in Side.all {
+    allowed = Model.new(puzzle, side, entries).divisions()
+    for count in [3, 300] {
+      found = suggestions(puzzle, side, lists, count).map(suggestion => {
+        (Review.of(suggestion, side, puzzle.reading(side.other()), lists).score, suggestion.text())
+      })
+
+      for one in found {
+        expect allowed.has(one) and found.count(other => other == one) == 1
+      }
+
+      expect found.map(one => one.0) == allowed.map(one => one.0).sorted().first_items(count)
+    }
+  }
+}
