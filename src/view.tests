@@ -1,35 +1,7 @@
-// A Session runs the view with no terminal.
 import extra/tui { Frame }
-import ./lexicon { WordLists }
-import ./puzzle { Puzzle }
-
-const up = "\x1b[A"
-const down = "\x1b[B"
-const left = "\x1b[D"
-const right = "\x1b[C"
-const home = "\x1b[H"
-const end = "\x1b[F"
-const page_up = "\x1b[5~"
-const page_down = "\x1b[6~"
-const shift_tab = "\x1b[Z"
-const delete = "\x1b[3~"
-const backspace = "\x7f"
-const undo = "\x1a"
-const redo = "\x12"
-const pin = "\x10"
-
-type Desk { editor: Editor, session: ui.Session }
-
-fn Desk.new(columns: Int = 80, rows: Int = 24) -> Desk {
-  lists = WordLists.new(["rosario romano di l' amore"], ["rosa rio oro mano re mare amo"])
-  Desk { editor: Editor.new(Puzzle.new(), lists), session: ui.Session.new((columns, rows)) }
-}
-
-fn Desk.press(edit self, keys: Str) -> Frame {
-  @session.send_keys(keys)
-  @session.render((edit provider) => with ui.View = edit provider {
-    show(edit @editor, _ => {})
-  })
+import ./desk {
+  Desk, backspace, delete, down, end, home, left, page_down, page_up, pin, redo, right, shift_tab,
+  undo,
 }
 
 fn screen_after(keys: Str) -> Text {
@@ -161,65 +133,6 @@ test "a long line scrolls to keep the cursor in view" {
   frame = desk.press("{"ab ".repeat(30)}fine")
   expect frame.text().contains("ab fine") and frame.text().contains("abfine")
   expect frame.cursor == (29, 1)
-}
-
-// These have every kind of character and every key that changes the puzzle.
-const typing_keys: List<Text> = [
-  "a",
-  "r",
-  "e",
-  "è",
-  "R",
-  "É",
-  " ",
-  "'",
-  ",",
-  "7",
-  "\t",
-  left,
-  right,
-  home,
-  end,
-  delete,
-  backspace,
-  pin,
-  undo,
-  redo,
-  "\r",
-  up,
-  down,
-  page_up,
-  page_down,
-]
-
-// The tests' own idea of a phrase's words, which shares nothing with the program's.
-fn plain_words(phrase: Str) -> List<Text> {
-  bare = phrase.replace("è", "e").replace("É", "e").replace("é", "e").lower_ascii()
-  bare.replace("'", " ").replace(",", " ").words().map(word => Text(word))
-}
-
-fn expected_lengths(phrase: Str) -> Text {
-  var lengths = ""
-  for piece in phrase.split('\'') {
-    numbers = plain_words(piece).map(word => "{word.size}").join(" ")
-    if not lengths.is_empty() and not numbers.is_empty() { lengths.add("'") }
-    lengths.add(numbers)
-  }
-
-  "({lengths})"
-}
-
-test "whatever is typed, the readings agree and the lengths are right" (choices: List<u8>) {
-  set_time_limit(120s)
-  var desk = Desk.new()
-  for choice in choices {
-    screen = desk.press(typing_keys[choice % typing_keys.size]).text()
-    words = plain_words(desk.editor.puzzle().solution.text())
-    expect plain_words(desk.editor.puzzle().picture.text()).join("") == words.join("")
-    expect desk.editor.puzzle().reading(desk.editor.side()).has_place(desk.editor.cursor)
-    lengths = expected_lengths(desk.editor.puzzle().solution.text())
-    if lengths.size < 62 { expect screen.contains("Rebus {lengths}") }
-  }
 }
 
 test "a screen of any size can be drawn" (columns: u8, rows: u8) {

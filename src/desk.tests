@@ -1,0 +1,36 @@
+// Runs the view with no terminal, for the tests that press keys.
+import extra/term_ui as ui
+import extra/tui { Frame }
+import ./editor { Editor }
+import ./lexicon { WordLists }
+import ./puzzle { Puzzle }
+import ./view
+
+pub const up = "\x1b[A"
+pub const down = "\x1b[B"
+pub const left = "\x1b[D"
+pub const right = "\x1b[C"
+pub const home = "\x1b[H"
+pub const end = "\x1b[F"
+pub const page_up = "\x1b[5~"
+pub const page_down = "\x1b[6~"
+pub const shift_tab = "\x1b[Z"
+pub const delete = "\x1b[3~"
+pub const backspace = "\x7f"
+pub const undo = "\x1a"
+pub const redo = "\x12"
+pub const pin = "\x10"
+
+pub data Desk { editor: Editor, session: ui.Session }
+
+pub fn Desk.new(columns: Int = 80, rows: Int = 24, puzzle: Puzzle = Puzzle.new()) -> Desk {
+  lists = WordLists.new(["rosario romano di l' amore"], ["rosa rio oro mano re mare amo"])
+  Desk { editor: Editor.new(puzzle, lists), session: ui.Session.new((columns, rows)) }
+}
+
+pub fn Desk.press(edit self, keys: Str) -> Frame {
+  @session.send_keys(keys)
+  @session.render((edit provider) => with ui.View = edit provider {
+    view.show(edit @editor, _ => {})
+  })
+}

@@ -1,0 +1,275 @@
+// Presses generated keys, and checks each one against what README.md and NOTES.md say that it does.
+import ./card { card }
+import ./desk as keys { Desk }
+import ./editor { Editor }
+import ./puzzle { Puzzle, Side }
+import ./puzzle_file
+import ./reading { Place, Reading, Span }
+
+// These have every kind of character and every key that changes the puzzle.
+table Key          | sequence: Str {
+  a                | "a"
+  r                | "r"
+  e                | "e"
+  accented         | "è"
+  capital          | "R"
+  accented_capital | "É"
+  space            | " "
+  apostrophe       | "'"
+  comma            | ","
+  digit            | "7"
+  tab              | "\t"
+  left             | keys.left
+  right            | keys.right
+  home             | keys.home
+  end              | keys.end
+  delete           | keys.delete
+  backspace        | keys.backspace
+  pin              | keys.pin
+  undo             | keys.undo
+  redo             | keys.redo
+  enter            | "\r"
+  up               | keys.up
+  down             | keys.down
+  page_up          | keys.page_up
+  page_down        | keys.page_down
+}
+
+// Random keys seldom make a puzzle with several pins, so most runs start from one.
+table Start      | pictures: Str     | solution: Str     | pinned_pictures: Str | pinned_solution: Str {
+  blank          | ""                | ""                | ""                   | ""
+  elided         | "L amo re"        | "l'amore"         | "3"                  | "1"
+  short_words    | "RE a e P oa"     | "'re a è po' a"   | "1,2"                | "1,4"
+  over_the_limit | "rosa RIORO mano" | "Rosario, romano" | "1"                  | "2"
+}
+
+fn Start.puzzle(self) -> Puzzle {
+  file = """
+    \{"pictures": "{@pictures}", "solution": "{@solution}", "added_limit": 4,
+    "pinned_pictures": [{@pinned_pictures}], "pinned_solution": [{@pinned_solution}]}
+    """
+
+  puzzle_file.decode(file) catch e { panic("the table is wrong: {e}") }
+}
+
+// The tests' own idea of a phrase's words, which shares nothing with the program's.
+fn plain_words(phrase: Str) -> List<Text> {
+  bare = phrase.replace("è", "e").replace("È", "e").replace("é", "e").replace("É", "e")
+  bare.lower_ascii().replace("'", " ").replace(",", " ").words().map(word => Text(word))
+}
+
+fn expected_lengths(phrase: Str) -> Text {
+  var lengths = ""
+  for piece in phrase.split('\'') {
+    numbers = plain_words(piece).map(word => "{word.size}").join(" ")
+    if not lengths.is_empty() and not numbers.is_empty() { lengths.add("'") }
+    lengths.add(numbers)
+  }
+
+  "({lengths})"
+}
+
+fn is_capital(letter: Char) -> Bool { letter is 'A'..='Z' | 'È' | 'É' }
+
+// The rules that hold after any key.
+fn check_rules(editor: Editor, screen: Str) {
+  puzzle = editor.puzzle()
+  expect plain_words(puzzle.picture.text()).join("") == plain_words(puzzle.solution.text()).join("")
+  expect puzzle.reading(editor.side()).has_place(editor.cursor)
+
+  // Added letters are a word of their own.
+  letters = puzzle.picture.letters
+  for at in 1..letters.size {
+    expect is_capital(letters[at - 1]) == is_capital(letters[at])
+      or puzzle.picture.gaps[at].size > 0
+  }
+
+  lengths = expected_lengths(puzzle.solution.text())
+  file = puzzle_file.encode(puzzle)
+  if lengths.size < 62 { expect screen.contains("Rebus {lengths}") }
+  expect card(puzzle).starts_with("Rebus {lengths}\n")
+  expect file.contains("\"word_lengths\": \"{lengths}\"")
+  expect puzzle_file.decode(file) == puzzle
+}
+
+// What a key does to the reading that it's typed in. Each position counts letters.
+type Typing = add_letter(Size) | erase_letter(Size) | add_mark(Size) | erase_mark | nothing
+
+fn typing_of(key: Key, editor: Editor) -> Typing {
+  Place { gap, offset } = editor.cursor
+  gaps = editor.puzzle().reading(editor.side()).gaps
+  match key {
+    :a | :r | :e | :accented | :capital | :accented_capital => :add_letter(gap)
+    :space | :apostrophe | :comma => :add_mark(gap)
+    :backspace if offset > 0 => :erase_mark
+    :backspace if gap > 0 => :erase_letter(gap - 1)
+    :delete if offset < gaps[gap].size => :erase_mark
+    :delete if gap + 1 < gaps.size => :erase_letter(gap)
+    else => :nothing
+  }
+}
+
+// Returns where a pinned word should be afterward, or none if the typing changed it.
+fn followed(pin: Span, typing: Typing, is_own_reading: Bool) -> Span? {
+  // Each letter is labeled with its old position, and a new letter or break with -1.
+  var labels = List.filled_by(pin.end, at => at)
+  match typing {
+    :add_letter(at) if at < pin.end => labels.insert(at, -1)
+    :add_mark(at) if is_own_reading and pin.start < at < pin.end => labels.insert(at, -1)
+    :erase_letter(at) if at < pin.end => _ = labels.remove(at)
+    else => {}
+  }
+
+  start = try labels.find(pin.start)
+  if labels.size - start != pin.end - pin.start { return none }
+  Span { start, end: labels.size }
+}
+
+fn check_pins_follow(before: Editor, after: Editor, typing: Typing, screen: Str) {
+  var has_unpinned = false
+  for side in Side.all {
+    was = before.puzzle().reading(side)
+    now = after.puzzle().reading(side)
+    var expected = List<Span>()
+    for pin in was.pins {
+      moved = followed(pin, typing, side == before.side()) else continue
+      expect now.spelling(moved) == was.spelling(pin)
+      expected.push(moved)
+    }
+
+    expect now.pins == expected
+    if expected.size < was.pins.size { has_unpinned = true }
+  }
+
+  expect screen.contains("so it's unpinned") == has_unpinned
+}
+
+fn check_pin_key(before: Editor, after: Editor) {
+  side = before.side()
+  was = before.puzzle().reading(side)
+  now = after.puzzle().reading(side)
+  toggled = (was.pins + now.pins).filter(pin => was.pins.has(pin) != now.pins.has(pin))
+  expect toggled.size == min(was.letters.size, 1)
+  expect toggled.all(word => word.start <= before.cursor.gap <= word.end)
+  expect now.text() == was.text()
+  expect after.puzzle().reading(side.other()) == before.puzzle().reading(side.other())
+}
+
+fn has_apostrophe_before(reading: Reading, word: Span) -> Bool {
+  marks = reading.gaps[word.start]
+  marks.last() == '\'' and (word.start == 0 or marks.size > 1)
+}
+
+fn has_apostrophe_after(reading: Reading, word: Span) -> Bool {
+  reading.gaps[word.end].first() == '\''
+}
+
+fn check_enter(before: Editor, after: Editor) {
+  chosen = before.board.suggestions.get(before.selected) else {
+    expect after.puzzle() == before.puzzle()
+    return
+  }
+
+  target = before.side().other()
+  was = before.puzzle().reading(target)
+  now = after.puzzle().reading(target)
+  expect now == chosen and after.board.suggestions[after.selected] == chosen
+  expect after.puzzle().reading(before.side()) == before.puzzle().reading(before.side())
+
+  expect now.pins == was.pins
+  for pin in was.pins {
+    expect now.spelling(pin) == was.spelling(pin)
+    expect has_apostrophe_after(now, pin) == has_apostrophe_after(was, pin)
+    expect has_apostrophe_before(now, pin) or not has_apostrophe_before(was, pin)
+  }
+
+  if target is :picture {
+    expect now.letters.count(letter => is_capital(letter)) <= before.puzzle().added_limit
+  }
+}
+
+// For a key that's pressed in either reading, other than undo and redo.
+fn check_reading_key(key: Key, before: Editor, after: Editor, screen: Str) {
+  change = if key is :page_up { 1 } else if key is :page_down { -1 } else { 0 }
+  expect after.puzzle().added_limit == max(before.puzzle().added_limit + change, 0)
+  expect after.puzzle().notes == before.puzzle().notes
+  match key {
+    :pin => check_pin_key(before, after)
+    :enter => check_enter(before, after)
+    else => check_pins_follow(before, after, typing_of(key, before), screen)
+  }
+}
+
+// Undo and redo move between the versions that the writer has seen.
+data Version { puzzle: Puzzle, side: Side, cursor: Place }
+
+fn Version.of(editor: Editor) -> Version {
+  Version { puzzle: editor.puzzle(), side: editor.side(), cursor: editor.cursor }
+}
+
+fn check_restores(edit from: List<Version>, edit to: List<Version>, before: Editor, after: Editor) {
+  version = from.pop() else {
+    expect Version.of(after) == Version.of(before)
+    return
+  }
+
+  to.push(Version.of(before))
+  expect after.puzzle() == version.puzzle and after.side() == before.side()
+  expect after.cursor.gap == version.cursor.gap
+  if version.side == after.side() { expect after.cursor == version.cursor }
+}
+
+fn check_keys(start: Start, pressed: [Key]) {
+  first = start.puzzle()
+  var desk = Desk.new(puzzle: first), past = List<Version>(), undone = List<Version>(), tabs = 0
+  for key in pressed {
+    before = copy desk.editor
+    screen = desk.press(key.sequence).text()
+    after = desk.editor
+    check_rules(after, screen)
+    expect after.has_unsaved_changes() == (after.puzzle() != first)
+
+    // Tab goes round the solution, the picture reading and the notes.
+    if key is :tab { tabs += 1 }
+    is_in_notes = tabs % 3 == 2
+    expect is_in_notes or after.side() == if tabs % 3 == 0 { :solution } else { :picture }
+
+    match key {
+      :undo => check_restores(edit past, edit undone, before, after)
+      :redo => check_restores(edit undone, edit past, before, after)
+      else => {
+        if is_in_notes {
+          expect Side.all.all(side => after.puzzle().reading(side) == before.puzzle().reading(side))
+        } else {
+          check_reading_key(key, before, after, screen)
+        }
+
+        if after.puzzle() != before.puzzle() {
+          past.push(Version.of(before))
+          undone.clear()
+        }
+      }
+    }
+  }
+}
+
+test "whatever is typed, each key does what it should, and the rules hold" (
+  start: Start,
+  pressed: List<Key>,
+) {
+  set_time_limit(120s)
+  check_keys(start, pressed)
+}
+
+test "every edit is tried at every place in both readings, and undone and redone" {
+  set_time_limit(120s)
+  start = each(Start.elided, :short_words)
+  side = each(Side.all)
+  steps = each(0..=start.puzzle().reading(side).text().char_count())
+  key = each(Key.a, :capital, :space, :backspace, :delete, :pin)
+
+  var pressed: List<Key> = if side is :picture { [:tab, :home] } else { [:home] }
+  pressed.grow_by(steps, :right)
+  pressed.extend([key, :enter, :undo, :undo, :redo, :redo])
+  check_keys(start, pressed)
+}
