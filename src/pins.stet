@@ -45,6 +45,18 @@ pub fn Reading.next_pinned(self, start: Size) -> Size {
   next
 }
 
+// Whether this gap starts with the apostrophe of a pinned word such as l' or po'.
+fn Reading.has_pinned_closing(self, at: Size) -> Bool {
+  @pins.any(pin => pin.end == at) and @gaps[at].first() is some(mark) and is_apostrophe(mark)
+}
+
+// Whether this gap ends with the apostrophe of a pinned word such as 'na. One that's alone between
+// two words belongs to the first.
+fn Reading.has_pinned_opening(self, at: Size) -> Bool {
+  if at > 0 and @gaps[at].size == 1 { return false }
+  @pins.any(pin => pin.start == at) and @gaps[at].last() is some(mark) and is_apostrophe(mark)
+}
+
 // Returns where a pin goes when a letter is inserted, or none if the letter is inside it.
 fn after_insertion(pin: Span, at: Size) -> Span? {
   if at <= pin.start { return Span { start: pin.start + 1, end: pin.end + 1 } }

@@ -90,3 +90,39 @@ test "a space in the other reading leaves a pin alone" {
   puzzle.type_text(:picture, Place { gap: 3 }, " ")
   expect puzzle.pinned(:solution) == ["di"]
 }
+
+fn with_word_pinned(solution: Str, word: Size) -> Puzzle {
+  var puzzle = typed(:solution, solution)
+  puzzle.toggle_pin(:solution, puzzle.solution.words()[word])
+  puzzle
+}
+
+test "a letter from the other reading doesn't come between a pinned word and its apostrophe" {
+  (solution, word, at, expected) = each(
+    ("l'amo", 0, 1, "l'reamo"),
+    ("po' di", 0, 2, "po' re di"),
+    ("un po’", 1, 4, "un po’ re"),
+    ("«'na", 0, 0, "«re 'na"),
+    ("è 'na", 1, 1, "ère 'na"),
+  )
+
+  var puzzle = with_word_pinned(solution, word)
+  puzzle.type_text(:picture, Place { gap: at }, "re")
+  expect puzzle.solution.text() == expected
+}
+
+test "two pinned words both keep their apostrophes" {
+  var puzzle = with_word_pinned(each("po''na", "po' 'na"), 0)
+  puzzle.toggle_pin(:solution, Span { start: 2, end: 4 })
+  puzzle.type_text(:picture, Place { gap: 2 }, "re")
+  expect puzzle.solution.text() == "po' re 'na"
+}
+
+test "a word that's erased from the other reading doesn't take a pinned word's apostrophe" {
+  (solution, word, at, expected) =
+    each(("l'a", 0, 1, "l'"), ("è 'na", 1, 0, " 'na"), ("d'oro", 1, 0, "oro"))
+
+  var puzzle = with_word_pinned(solution, word)
+  puzzle.erase(:picture, Place { gap: at })
+  expect puzzle.solution.text() == expected
+}

@@ -71,18 +71,46 @@ pub fn Reading.follow_insertion(edit self, at: Size, letter: Letter) {
   require at <= @letters.size
   claim @letters == (old @letters)[..at] + [letter] + (old @letters)[at..]
 
-  @insert_letter(if at == 0 { @end_of_gap(at) } else { Place { gap: at } }, letter)
+  place = @make_room(at)
+  @insert_letter(place, letter)
+}
+
+// Returns where in this gap a letter from the other reading goes. That's never between a pinned
+// word and its apostrophe, and a space keeps the letter from making an elision with it.
+fn Reading.make_room(edit self, at: Size) -> Place {
+  claim @letters == old @letters and result.gap == at
+
+  if at == 0 {
+    if not @has_pinned_opening(at) { return @end_of_gap(at) }
+    place = Place { gap: at, offset: @gaps[at].size - 1 }
+    @insert_mark(place, ' ')
+    return place
+  }
+
+  if not @has_pinned_closing(at) { return Place { gap: at } }
+  is_elision = @gaps[at].size == 1 and at < @letters.size
+  if is_elision { return Place { gap: at, offset: 1 } }
+
+  // Between two apostrophes, the letter needs a space on each side.
+  place = Place { gap: at, offset: 1 }
+  if @gaps[at].size == 2 and @has_pinned_opening(at) { @insert_mark(place, ' ') }
+  @insert_mark(place, ' ')
+  Place { gap: at, offset: 2 }
 }
 
 // Drops a letter that was erased in the other reading. If it was a whole word, one of its gaps goes
-// with it, so that stray spaces don't pile up where nobody is typing.
+// with it, so that stray spaces don't pile up where nobody is typing. A gap that has a pinned
+// word's apostrophe stays.
 pub fn Reading.follow_removal(edit self, at: Size) {
   require at < @letters.size
   claim @letters == (old @letters).without(at)
 
   if not is_word(@gaps, Span { start: at, end: at + 1 }) { return @remove_letter(at) }
   if @letters.size == 1 { return @replace_with_gap(at, []) }
-  @replace_with_gap(at, if at + 1 == @letters.size { @gaps[at + 1] } else { @gaps[at] })
+  is_last = at + 1 == @letters.size
+  keeps_both = if is_last { @has_pinned_closing(at) } else { @has_pinned_opening(at + 1) }
+  if keeps_both { return @remove_letter(at) }
+  @replace_with_gap(at, if is_last { @gaps[at + 1] } else { @gaps[at] })
 }
 
 // Puts a space wherever a capital meets a small letter.

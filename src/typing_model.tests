@@ -134,6 +134,11 @@ fn check_pins_follow(before: Editor, after: Editor, typing: Typing, screen: Str)
     for pin in was.pins {
       moved = followed(pin, typing, side == before.side()) else continue
       expect now.spelling(moved) == was.spelling(pin)
+      if side != before.side() {
+        expect has_apostrophe_before(now, moved) or not has_apostrophe_before(was, pin)
+        expect has_apostrophe_after(now, moved) or not has_apostrophe_after(was, pin)
+      }
+
       expected.push(moved)
     }
 
