@@ -3,6 +3,12 @@ part of reading
 
 pub fn Reading.words(self) -> List<Span> {
   claim every word in result { word.start < word.end <= @letters.size }
+  claim every word in result { is_word(@gaps, word) }
+  claim every index, word in result {
+    word.start == if index == 0 { 0 } else { result[index - 1].end }
+  }
+
+  claim (result.last()?.end else 0) == @letters.size
   claim result.map(word => word.end - word.start) == counted_lengths(@chars())
   claim result.map(word => separator_for(@gaps[word.start])) == separators(@chars())
 
@@ -13,6 +19,14 @@ pub fn Reading.words(self) -> List<Span> {
     invariant words.map(word => word.end - word.start)
       == counted_lengths(written(@letters, @gaps, at))
     invariant every word in words { word.start < word.end <= at }
+    invariant every word in words {
+      is_edge(@gaps, word.start) and (word.end == at or is_edge(@gaps, word.end))
+    }
+
+    invariant every word in words {
+      every inside in word.start + 1..word.end { @gaps[inside].size == 0 }
+    }
+
     invariant words.map(word => separator_for(@gaps[word.start]))
       == separators(written(@letters, @gaps, at))
 

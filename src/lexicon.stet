@@ -56,9 +56,18 @@ fn word_in(phrase: Reading, span: Span) -> Word {
 
 fn is_vowel(letter: u8) -> Bool { letter is 'a' | 'e' | 'i' | 'o' | 'u' }
 
+// Whether a listed word can stand for these of the plain letters.
+pub spec fn Lexicon.knows(self, letters: [u8], start: Int, end: Int) -> Bool {
+  if not 0 <= start <= end <= letters.size { return false }
+  words = @spellings.get(letters[start..end]) else return false
+  can_elide = end < letters.size and letters[end] is 'a' | 'e' | 'i' | 'o' | 'u' | 'h'
+  any word in words { can_elide or word.ending is not :elided }
+}
+
 // Returns the first listed word that can stand for this span of the plain letters.
 pub fn Lexicon.find(self, letters: [u8], span: Span) -> read Word? {
   require span.start <= span.end <= letters.size
+  claim (result is not none) == @knows(letters, span.start, span.end)
   claim if result is some(word) {
     word.letters.map(letter => plain(letter)) == letters[span.start..span.end]
   }

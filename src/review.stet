@@ -2,6 +2,7 @@
 import ./alphabet { is_capital }
 import ./lexicon { WordLists }
 import ./puzzle { Side }
+import ./ranking { Tally, tally_of, tally_up_to }
 import ./reading { Reading, Span }
 
 pub type Standing =
@@ -26,13 +27,29 @@ pub fn Score.plus(self, other: Score) -> Score {
   }
 }
 
+pub spec fn Score.tally(self) -> Tally {
+  Tally { stranded: @stranded, shared_breaks: @shared_breaks, added: @added, words: @words }
+}
+
 pub data Review { parts: List<Part>, score: Score }
 
 // Judges a reading for this side of a puzzle whose other reading is `other`.
 pub fn Review.of(reading: Reading, side: Side, other: Reading, lists: WordLists) -> Review {
+  claim result.score.tally() == tally_of(reading, side, other, lists.lexicon(side))
+
   letters = reading.plain_letters()
   var parts = List<Part>(), score = Score { added: side.added_count(reading.letters) }
-  for span in reading.words() {
+  words = reading.words()
+  for index, span in words {
+    invariant score.added == side.added_count(reading.letters)
+    invariant Tally { ..score.tally(), added: 0 } == tally_up_to(
+      if index == 0 { 0 } else { words[index - 1].end },
+      reading,
+      side,
+      other,
+      lists.lexicon(side),
+    )
+
     standing: Standing = if reading.pins.has(span) {
       :pinned
     } else if side is :picture and is_capital(reading.letters[span.start]) {
@@ -46,7 +63,7 @@ pub fn Review.of(reading: Reading, side: Side, other: Reading, lists: WordLists)
     parts.push(Part { span, standing })
     score.words += 1
     if standing is :stranded { score.stranded += span.end - span.start }
-    if other.has_break(span.start) { score.shared_breaks += 1 }
+    if other.has_break(span.end) { score.shared_breaks += 1 }
   }
 
   Review { parts, score }

@@ -1,10 +1,11 @@
 // Suggests new divisions for one reading of a puzzle.
 //
 // The routes only choose among the pieces. The rules are kept here, whichever route is followed.
-import ./alphabet { Letter, Mark, is_apostrophe, is_capital, plain }
+import ./alphabet { Letter, Mark, is_apostrophe, plain }
 import ./lexicon { Ending, WordLists }
 import ./pieces { Piece, fits }
 import ./puzzle { Puzzle, Side }
+import ./ranking { capitals }
 import ./reading { Reading, Span, is_word, keeps_opening }
 import ./routes { Route }
 
@@ -14,8 +15,6 @@ pub spec fn obeys_rules(suggestion: Reading, puzzle: Puzzle, side: Side) -> Bool
     and suggestion.keeps_pins_of(puzzle.reading(side))
     and (side is :solution or capitals(suggestion.letters) <= puzzle.added_limit)
 }
-
-spec fn capitals(letters: [Letter]) -> Int { letters.count(letter => is_capital(letter)) }
 
 // Returns up to `count` readings, best first. There are none if the puzzle is empty, or if the
 // added letters that are pinned are already over the limit.
