@@ -24,6 +24,7 @@ pub spec fn fits(piece: Piece, start: Int, reading: Reading) -> Bool {
 
 // Returns the pieces that start at each letter.
 pub fn pieces_of(reading: Reading, lexicon: Lexicon) -> List<List<Piece>> {
+  claim result.size == reading.letters.size
   claim every start, pieces in result {
     every piece in pieces { fits(piece, start, reading) }
   }

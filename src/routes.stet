@@ -4,8 +4,11 @@
 // by always taking the best step, and each later one by leaving an earlier route at a single step.
 // So the time doesn't depend on how many divisions there are.
 import ./pieces { Piece }
+import ./ranking { Tally }
 import ./reading { Reading }
 import ./review { Score }
+
+part proofs/routes
 
 // For each step, which of the pieces that start there is taken.
 pub type Route = List<Size>
@@ -16,7 +19,58 @@ pub fn is_added(piece: Piece, start: Size, spare: Size) -> Bool {
 }
 
 // `spare` is how many more letters may be added.
-data State { at: Size, spare: Size, follows_leftover: Bool = false }
+pub data State { at: Size, spare: Size, follows_leftover: Bool = false }
+
+// Where a route has got to, and what its pieces add up to.
+pub spec data Progress { state: State, tally: Tally = Tally {} }
+
+pub spec fn progress(
+  route: [Size],
+  pieces: [List<Piece>],
+  other: Reading,
+  spare: Size,
+) -> Progress {
+  claim result.state.at <= pieces.size and result.state.spare <= spare
+
+  choice = route.last() else return Progress { state: State { at: 0, spare } }
+  before = progress(route[..route.size - 1], pieces, other, spare)
+  piece = piece_chosen(choice, before.state, pieces) else return before
+  Progress {
+    state: state_after(piece, before.state),
+    tally: before.tally.plus(cost_of(piece, before.state, other)),
+  }
+}
+
+spec fn piece_chosen(choice: Int, state: State, pieces: [List<Piece>]) -> Piece? {
+  piece = try (try pieces.get(state.at)).get(choice)
+  if state.at < piece.end <= pieces.size { piece } else { none }
+}
+
+spec fn added_by(piece: Piece, state: State) -> Int {
+  size = piece.end - state.at
+  if piece.kind is :leftover and 0 <= size <= state.spare { size } else { 0 }
+}
+
+spec fn state_after(piece: Piece, state: State) -> State {
+  spare = state.spare - added_by(piece, state)
+  State { at: piece.end, spare, follows_leftover: piece.kind is :leftover }
+}
+
+spec fn cost_of(piece: Piece, state: State, other: Reading) -> Tally {
+  added = added_by(piece, state)
+  Tally {
+    stranded: if piece.kind is :leftover { piece.end - state.at - added } else { 0 },
+    shared_breaks: if other.has_break(piece.end) { 1 } else { 0 },
+    added,
+    words: 1,
+  }
+}
+
+pub spec fn goes_forward(pieces: [List<Piece>]) -> Bool {
+  every start, listed in pieces {
+    every piece in listed { start < piece.end <= pieces.size }
+  }
+}
 
 data Step { choice: Size, to: State, score: Score }
 
@@ -33,10 +87,39 @@ type Search {
 
 // Returns up to `count` routes, best first. `other` is the reading whose breaks they should avoid.
 pub fn best_routes(pieces: [List<Piece>], other: Reading, spare: Size, count: Size) -> List<Route> {
-  search = Search.new(pieces, other, min(spare, pieces.size))
+  proved require goes_forward(pieces)
+  claim every route in result {
+    progress(route, pieces, other, spare).state.at == pieces.size
+  }
+
+  claim every i in 1..result.size {
+    progress(result[i - 1], pieces, other, spare).tally
+      .is_no_worse_than(progress(result[i], pieces, other, spare).tally)
+  }
+
+  search = Search.new(pieces, other, spare)
   var routes = List<Route>(), branches = List<Branch>()
   routes.push(search.finish([], 0, edit branches))
   while routes.size < count {
+    invariant routes.size > 0
+    invariant every route in routes {
+      progress(route, pieces, other, spare).state.at == pieces.size
+    }
+
+    invariant every i in 1..routes.size {
+      progress(routes[i - 1], pieces, other, spare).tally
+        .is_no_worse_than(progress(routes[i], pieces, other, spare).tally)
+    }
+
+    invariant every branch in branches {
+      branch.from < routes.size and search.keeps_promise(branch, routes[branch.from])
+    }
+
+    invariant every branch in branches {
+      progress(routes[routes.size - 1], pieces, other, spare).tally
+        .is_no_worse_than(branch.total.tally())
+    }
+
     branch = branches.remove(branches.find_min_by(branch => branch.total) else break)
     beginning = routes[branch.from][..branch.depth] + [branch.choice]
     routes.push(search.finish(beginning, routes.size, edit branches))
@@ -46,18 +129,38 @@ pub fn best_routes(pieces: [List<Piece>], other: Reading, spare: Size, count: Si
 }
 
 fn Search.new(pieces: [List<Piece>], other: Reading, max_spare: Size) -> Search {
+  proved require goes_forward(pieces)
+  claim result.pieces == pieces and result.other == other and result.max_spare == max_spare
+  claim result.is_solved_from(0)
+
   state_count = (pieces.size + 1) * (max_spare + 1) * 2
   var search = Search { pieces, other, max_spare, best_rest: List.filled(state_count, none) }
-  for at in reverse 0..=pieces.size {
-    for spare in 0..=max_spare {
-      for follows_leftover in [false, true] {
-        state = State { at, spare, follows_leftover }
-        search.best_rest[search.slot(state)] = search.best_from(state)
+  for at in reverse 0..pieces.size + 1 {
+    invariant search.is_solved_from(at)
+
+    for spare in 0..max_spare + 1 {
+      invariant search.is_solved_from(at + 1)
+      invariant every state: State {
+        if state.at == at and state.spare < spare { search.is_solved(state) }
       }
+
+      search.solve(State { at, spare })
+      search.solve(State { at, spare, follows_leftover: true })
     }
   }
 
   search
+}
+
+fn Search.solve(edit self, state: State) {
+  proved require @has_state(state) and @is_solved_from(state.at + 1)
+  claim @pieces == old @pieces and @other == old @other and @max_spare == old @max_spare
+  claim @is_solved(state)
+  claim every earlier: State {
+    if @has_state(earlier) and (old self).is_solved(earlier) { @is_solved(earlier) }
+  }
+
+  @best_rest[@slot(state)] = @best_from(state)
 }
 
 fn Search.slot(self, state: State) -> Int {
@@ -65,12 +168,25 @@ fn Search.slot(self, state: State) -> Int {
 }
 
 fn Search.best_from(self, state: State) -> Score? {
+  proved require @has_state(state) and @is_solved_from(state.at + 1)
+  claim tally_if_any(result) == least_rest(state, @pieces, @other)
+
   if state.at == @pieces.size { return Score {} }
   @steps(state).map(step => @best_through(step)).min()
 }
 
 // Returns the steps from which the end can be reached.
 fn Search.steps(self, state: State) -> List<Step> {
+  proved require @has_state(state) and @is_solved_from(state.at + 1)
+  claim every step in result {
+    @is_step(step, state) and least_through(step.choice, state, @pieces, @other) is not none
+  }
+
+  claim every choice in 0..@pieces[state.at].size {
+    least_through(choice, state, @pieces, @other) is none
+      or any step in result { step.choice == choice }
+  }
+
   var steps = List<Step>()
   for choice, piece in @pieces[state.at] {
     // Two leftovers in a row would only be one longer leftover.
@@ -83,6 +199,9 @@ fn Search.steps(self, state: State) -> List<Step> {
 }
 
 fn Search.step(self, state: State, choice: Size) -> Step {
+  proved require goes_forward(@pieces)
+  claim result.choice == choice and @is_step(result, state)
+
   piece = @pieces[state.at][choice]
   is_leftover = piece.kind is :leftover
   size = piece.end - state.at
@@ -108,13 +227,38 @@ fn Search.best_through(self, step: Step) -> Score {
 // Completes a route in the best way, and notes each place where another could turn off from the new
 // part of it. `number` is the route's own position among the routes.
 fn Search.finish(self, take route: Route, number: Size, edit branches: List<Branch>) -> Route {
+  proved require @is_solved_from(0)
+  claim progress(result, @pieces, @other, @max_spare).state.at == @pieces.size
+  claim @outlook(old route) == progress(result, @pieces, @other, @max_spare).tally
+  claim every branch in branches {
+    (old branches).has(branch)
+      or (branch.from == number
+        and @keeps_promise(branch, result)
+        and progress(result, @pieces, @other, @max_spare).tally
+          .is_no_worse_than(branch.total.tally()))
+  }
+
   var state = State { at: 0, spare: @max_spare }, score = Score {}
-  for choice in route {
+  for taken, choice in route {
+    invariant progress(route[..taken], @pieces, @other, @max_spare)
+      == Progress { state, tally: score.tally() }
+
     step = @step(state, choice)
     (state, score) = (step.to, score.plus(step.score))
   }
 
   while state.at < @pieces.size {
+    invariant progress(route, @pieces, @other, @max_spare)
+      == Progress { state, tally: score.tally() }
+    invariant @outlook(route) == @outlook(old route)
+    invariant every branch in branches {
+      (old branches).has(branch)
+        or (branch.from == number
+          and @keeps_promise(branch, route)
+          and @outlook(old route) is some(least)
+          and least.is_no_worse_than(branch.total.tally()))
+    }
+
     var steps = @steps(state)
     best = steps.remove(
       steps.find_min_by(step => @best_through(step)) else panic("leftovers bridge any two words")

@@ -25,7 +25,9 @@ pub fn suggestions(puzzle: Puzzle, side: Side, lists: WordLists, count: Size) ->
   var base = copy puzzle.reading(side), spare = 0
   if side is :picture {
     base.lower_unpinned()
-    spare = puzzle.added_limit - side.added_count(base.letters)
+
+    // The search takes time for each spare letter, and can't add more than there are.
+    spare = min(puzzle.added_limit - side.added_count(base.letters), base.size())
   }
 
   if spare < 0 or base.size() == 0 { return [] }
