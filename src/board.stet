@@ -3,7 +3,7 @@
 import ./lexicon { WordLists }
 import ./puzzle { Puzzle, Side }
 import ./reading { Reading }
-import ./suggest { obeys_rules }
+import ./suggest { are_ranked, obeys_rules }
 
 const suggestion_count = 50
 
@@ -16,6 +16,9 @@ pub type Board {
   claim every suggestion in @suggestions { obeys_rules(suggestion, @puzzle, @target) }
 
 pub fn Board.new(take puzzle: Puzzle, target: Side, lists: WordLists) -> Board {
+  claim result.puzzle == old puzzle and result.target == target
+  claim are_ranked(result.suggestions, result.puzzle, target, lists)
+
   suggestions = suggest.suggestions(puzzle, target, lists, suggestion_count)
   Board { puzzle, target, suggestions }
 }

@@ -5,6 +5,9 @@ part of reading
 pub fn Reading.lower_unpinned(edit self) {
   claim @plain_letters() == (old self).plain_letters()
   claim @keeps_pins_of(old self) and @gaps == old @gaps
+  claim every at, letter in @letters {
+    if @is_unpinned(at, at + 1) { not is_capital(letter) }
+  }
 
   for at in 0..@letters.size {
     if not @pins.any(pin => pin.start <= at < pin.end) {
@@ -21,6 +24,7 @@ pub fn Reading.write_word(edit self, start: Size, word: [Letter], take gap: List
   claim @letters == (old @letters)[..start] + word + (old @letters)[start + word.size..]
   claim @pins == old @pins
   claim @gaps[start + word.size] == old gap
+  claim every at in start + 1..start + word.size { @gaps[at].size == 0 }
   claim every at, marks in @gaps { start < at <= start + word.size or marks == (old @gaps)[at] }
 
   for offset, letter in word {

@@ -15,6 +15,7 @@ pub type Lexicon {
   spellings: Map<List<u8>, List<Word>> = Map(),
   pub readonly longest: Size = 0,
 }
+  claim every key, _ in @spellings { key.size <= @longest }
   claim every key, words in @spellings {
     every word in words { word.letters.map(letter => plain(letter)) == key }
   }

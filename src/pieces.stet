@@ -22,11 +22,22 @@ pub spec fn fits(piece: Piece, start: Int, reading: Reading) -> Bool {
   }
 }
 
+// Whether a piece that starts here is the kind that it says it is.
+pub spec fn is_of_its_kind(piece: Piece, start: Int, reading: Reading, lexicon: Lexicon) -> Bool {
+  match piece.kind {
+    :pinned => any pin in reading.pins { pin.start == start and pin.end == piece.end }
+    :listed(_) => lexicon.knows(reading.plain_letters(), start, piece.end)
+    :leftover => not lexicon.knows(reading.plain_letters(), start, piece.end)
+  }
+}
+
 // Returns the pieces that start at each letter.
 pub fn pieces_of(reading: Reading, lexicon: Lexicon) -> List<List<Piece>> {
   claim result.size == reading.letters.size
   claim every start, pieces in result {
-    every piece in pieces { fits(piece, start, reading) }
+    every piece in pieces {
+      fits(piece, start, reading) and is_of_its_kind(piece, start, reading, lexicon)
+    }
   }
 
   letters = reading.plain_letters()
@@ -37,7 +48,16 @@ pub fn pieces_of(reading: Reading, lexicon: Lexicon) -> List<List<Piece>> {
 // Returns the pinned word that starts here, or else the listed ones from shortest to longest.
 fn words_at(start: Size, reading: Reading, letters: [u8], lexicon: Lexicon) -> List<Piece> {
   proved require letters == reading.plain_letters()
-  claim every piece in result { fits(piece, start, reading) }
+  claim every piece in result {
+    fits(piece, start, reading) and is_of_its_kind(piece, start, reading, lexicon)
+  }
+
+  claim every piece in result { piece.kind is not :leftover }
+  claim every end in start + 1..=letters.size {
+    if reading.is_unpinned(start, end) and lexicon.knows(letters, start, end) {
+      result.size > 0 and result[0].end <= end
+    }
+  }
 
   if reading.pins.first_where(pin => pin.start == start) is some(pin) {
     return [Piece { end: pin.end, kind: :pinned }]
@@ -56,10 +76,20 @@ fn words_at(start: Size, reading: Reading, letters: [u8], lexicon: Lexicon) -> L
 // Leftover letters run up to a word or to the end. They never hide a whole listed word, since the
 // division that uses it says the same thing better.
 fn leftovers_at(start: Size, reading: Reading, words: [List<Piece>]) -> List<Piece> {
-  claim every piece in result { fits(piece, start, reading) }
+  proved require words.size == reading.letters.size
+  proved require every at, listed in words {
+    every word in listed { word.end > at }
+  }
+
+  claim every piece in result { fits(piece, start, reading) and piece.kind is :leftover }
+  claim every piece in result { words[start].size == 0 or piece.end < words[start][0].end }
 
   var pieces = List<Piece>(), first_word_end = Int.max_value()
   for end in start + 1..=reading.next_pinned(start) {
+    invariant end <= first_word_end
+    invariant end == start + 1 or words[start].size == 0 or first_word_end <= words[start][0].end
+    invariant every piece in pieces { words[start].size == 0 or piece.end < words[start][0].end }
+
     if words[end - 1].first() is some(word) { first_word_end = min(first_word_end, word.end) }
     if end == first_word_end { break }
     if end == words.size or words[end].size > 0 { pieces.push(Piece { end, kind: :leftover }) }

@@ -36,6 +36,8 @@ pub spec fn Reading.is_unpinned(self, start: Int, end: Int) -> Bool {
 pub fn Reading.next_pinned(self, start: Size) -> Size {
   claim result <= @letters.size
   claim result <= start or @is_unpinned(start, result)
+  claim result == @letters.size
+    or any pin in @pins { start < pin.end and result == max(pin.start, start) }
 
   var next = @letters.size
   for pin in @pins {

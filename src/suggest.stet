@@ -1,13 +1,15 @@
 // Suggests new divisions for one reading of a puzzle.
 //
 // The routes only choose among the pieces. The rules are kept here, whichever route is followed.
-import ./alphabet { Letter, Mark, is_apostrophe, plain }
-import ./lexicon { Ending, WordLists }
-import ./pieces { Piece, fits }
+import ./alphabet { Letter, Mark, is_apostrophe, is_capital, plain }
+import ./lexicon { Ending, Lexicon, WordLists }
+import ./pieces { Piece, fits, is_of_its_kind }
 import ./puzzle { Puzzle, Side }
-import ./ranking { capitals }
+import ./ranking { Tally, capitals, tally_of, tally_up_to }
 import ./reading { Reading, Span, is_word, keeps_opening }
-import ./routes { Route }
+import ./routes { Route, progress }
+
+part proofs/suggest
 
 // What every suggestion for this side of the puzzle has to be.
 pub spec fn obeys_rules(suggestion: Reading, puzzle: Puzzle, side: Side) -> Bool {
@@ -16,11 +18,24 @@ pub spec fn obeys_rules(suggestion: Reading, puzzle: Puzzle, side: Side) -> Bool
     and (side is :solution or capitals(suggestion.letters) <= puzzle.added_limit)
 }
 
+// Whether no suggestion for this side of the puzzle comes after a worse one.
+pub spec fn are_ranked(list: [Reading], puzzle: Puzzle, side: Side, lists: WordLists) -> Bool {
+  other = puzzle.reading(side.other())
+  lexicon = lists.lexicon(side)
+  every i in 1..list.size {
+    tally_of(list[i - 1], side, other, lexicon)
+      .is_no_worse_than(tally_of(list[i], side, other, lexicon))
+  }
+}
+
 // Returns up to `count` readings, best first. There are none if the puzzle is empty, or if the
 // added letters that are pinned are already over the limit.
 pub fn suggestions(puzzle: Puzzle, side: Side, lists: WordLists, count: Size) -> List<Reading> {
   // **Pins and the limit.** No suggestion disturbs a pinned word or adds too many letters.
   claim every suggestion in result { obeys_rules(suggestion, puzzle, side) }
+
+  // **Ranking.** Fewest stranded letters come first, then fewest shared breaks.
+  claim are_ranked(result, puzzle, side, lists)
 
   var base = copy puzzle.reading(side), spare = 0
   if side is :picture {
@@ -31,9 +46,13 @@ pub fn suggestions(puzzle: Puzzle, side: Side, lists: WordLists, count: Size) ->
   }
 
   if spare < 0 or base.size() == 0 { return [] }
-  all_pieces = pieces.pieces_of(base, lists.lexicon(side))
-  best = routes.best_routes(all_pieces, puzzle.reading(side.other()), spare, count)
-  best.map(route => follow(route, all_pieces, base, side, spare))
+  other = puzzle.reading(side.other())
+  lexicon = lists.lexicon(side)
+  all_pieces = pieces.pieces_of(base, lexicon)
+  best = routes.best_routes(all_pieces, other, spare, count)
+  scored_against: ProofOnly<Reading> = proof_only(other)
+  scored_by: ProofOnly<Lexicon> = proof_only(lexicon)
+  best.map(route => follow(route, all_pieces, base, side, spare, scored_against, scored_by))
 }
 
 fn follow(
@@ -42,28 +61,54 @@ fn follow(
   base: Reading,
   side: Side,
   room: Size,
+  other: ProofOnly<Reading>,
+  lexicon: ProofOnly<Lexicon>,
 ) -> Reading {
   proved require every start, listed in all_pieces {
-    every piece in listed { fits(piece, start, base) }
+    every piece in listed {
+      fits(piece, start, base) and is_of_its_kind(piece, start, base, lexicon)
+    }
+  }
+
+  proved require all_pieces.size == base.letters.size
+  proved require progress(route, all_pieces, other, room).state.at == all_pieces.size
+  proved require side is :picture or room == 0
+  proved require side is :solution or every at, letter in base.letters {
+    if base.is_unpinned(at, at + 1) { not is_capital(letter) }
   }
 
   claim result.plain_letters() == base.plain_letters() and result.keeps_pins_of(base)
   claim side is :solution or capitals(result.letters) <= capitals(base.letters) + room
+  claim tally_of(result, side, other, lexicon)
+    == progress(route, all_pieces, other, room).tally
+      .plus(Tally { added: if side is :picture { capitals(base.letters) } else { 0 } })
 
   var divided = copy base, start = 0, spare = room
-  for choice in route {
+  for taken, choice in route {
     invariant divided.plain_letters() == base.plain_letters() and divided.keeps_pins_of(base)
     invariant spare >= 0
     invariant side is :solution
-      or capitals(divided.letters) + spare <= capitals(base.letters) + room
+      or capitals(divided.letters) + spare == capitals(base.letters) + room
+    invariant 0 <= start <= base.letters.size and spare <= room
+    invariant start == 0 or start == base.letters.size or divided.gaps[start].size > 0
+    invariant divided.letters[start..] == base.letters[start..]
+    invariant progress(route[..taken], all_pieces, other, room).state.at == start
+    invariant progress(route[..taken], all_pieces, other, room).state.spare == spare
+    invariant progress(route[..taken], all_pieces, other, room).tally
+      == Tally { ..tally_up_to(start, divided, side, other, lexicon), added: room - spare }
 
     piece = all_pieces[start][choice]
     if piece.kind is not :pinned {
       is_added = routes.is_added(piece, start, spare)
       word = spell(piece, start, base, side, is_added)
       if is_added { spare -= word.size }
+      spec before = divided
       divided.write_word(start, word, gap_after(piece, start, base))
+      proof if side is :picture { capitals_of_new_word(before.letters, start, word) }
+      proof earlier_words_tally_alike(start, before, divided, side, other, lexicon)
     }
+
+    prove (divided.gaps[..piece.end].find_last_where(gap => gap.size > 0) else 0) == start
 
     start = piece.end
   }
@@ -75,7 +120,8 @@ fn follow(
 fn spell(piece: Piece, start: Size, base: Reading, side: Side, is_added: Bool) -> List<Letter> {
   proved require fits(piece, start, base)
   claim result.map(letter => plain(letter)) == base.plain_letters()[start..piece.end]
-  claim side is :solution or is_added or capitals(result) == 0
+  claim side is :solution or every letter in result { is_capital(letter) == is_added }
+  claim side is :solution or capitals(result) == if is_added { result.size } else { 0 }
 
   current = base.letters[start..piece.end]
   word = if is_word(base.gaps, Span { start, end: piece.end }) {
