@@ -3,7 +3,7 @@
 import ./lexicon { WordLists }
 import ./puzzle { Puzzle, Side }
 import ./reading { Reading }
-import ./suggest { are_ranked, obeys_rules }
+import ./suggest { are_ranked, can_suggest, obeys_rules }
 
 const suggestion_count = 50
 
@@ -14,6 +14,7 @@ pub type Board {
   pub readonly suggestions: List<Reading>,
 }
   claim every suggestion in @suggestions { obeys_rules(suggestion, @puzzle, @target) }
+  claim (@suggestions.size > 0) == can_suggest(@puzzle, @target)
 
 pub fn Board.new(take puzzle: Puzzle, target: Side, lists: WordLists) -> Board {
   claim result.puzzle == old puzzle and result.target == target

@@ -5,6 +5,7 @@ part of reading
 pub fn Reading.lower_unpinned(edit self) {
   claim @plain_letters() == (old self).plain_letters()
   claim @keeps_pins_of(old self) and @gaps == old @gaps
+  claim @letters.count(letter => is_capital(letter)) == (old self).pinned_capitals()
   claim every at, letter in @letters {
     if @is_unpinned(at, at + 1) { not is_capital(letter) }
   }

@@ -31,9 +31,25 @@ pub spec fn is_of_its_kind(piece: Piece, start: Int, reading: Reading, lexicon: 
   }
 }
 
+// Whether a division that has got this far is finished, or has a piece to take next. Two leftovers
+// can't come in a row.
+pub spec fn can_go_on(pieces: [List<Piece>], at: Int, follows_leftover: Bool) -> Bool {
+  at == pieces.size
+    or (pieces.get(at) is some(listed)
+      and any piece in listed { not (follows_leftover and piece.kind is :leftover) })
+}
+
+// Whether a division can start, and can go on after any piece.
+pub spec fn has_no_dead_end(pieces: [List<Piece>]) -> Bool {
+  can_go_on(pieces, 0, false) and every listed in pieces {
+    every piece in listed { can_go_on(pieces, piece.end, piece.kind is :leftover) }
+  }
+}
+
 // Returns the pieces that start at each letter.
 pub fn pieces_of(reading: Reading, lexicon: Lexicon) -> List<List<Piece>> {
   claim result.size == reading.letters.size
+  claim has_no_dead_end(result)
   claim every start, pieces in result {
     every piece in pieces {
       fits(piece, start, reading) and is_of_its_kind(piece, start, reading, lexicon)
@@ -42,7 +58,26 @@ pub fn pieces_of(reading: Reading, lexicon: Lexicon) -> List<List<Piece>> {
 
   letters = reading.plain_letters()
   words = List.filled_by(letters.size, start => words_at(start, reading, letters, lexicon))
-  List.filled_by(letters.size, start => words[start] + leftovers_at(start, reading, words))
+  pieces = List.filled_by(letters.size, start => words[start] + leftovers_at(start, reading, words))
+  prove every at, listed in words {
+    if listed.size > 0 { pieces[at][0] == listed[0] and can_go_on(pieces, at, true) }
+  }
+
+  prove every at in 0..letters.size {
+    if reading.is_outside_pins(at) { pieces[at].size > 0 and can_go_on(pieces, at, false) }
+  }
+
+  prove every listed in pieces {
+    every piece in listed { reading.is_outside_pins(piece.end) }
+  }
+
+  prove every listed in pieces {
+    every piece in listed {
+      if piece.kind is :leftover { piece.end == words.size or words[piece.end].size > 0 }
+    }
+  }
+
+  pieces
 }
 
 // Returns the pinned word that starts here, or else the listed ones from shortest to longest.
@@ -52,7 +87,11 @@ fn words_at(start: Size, reading: Reading, letters: [u8], lexicon: Lexicon) -> L
     fits(piece, start, reading) and is_of_its_kind(piece, start, reading, lexicon)
   }
 
-  claim every piece in result { piece.kind is not :leftover }
+  claim every piece in result {
+    piece.kind is not :leftover and reading.is_outside_pins(piece.end)
+  }
+
+  claim every pin in reading.pins { pin.start != start or result.size > 0 }
   claim every end in start + 1..=letters.size {
     if reading.is_unpinned(start, end) and lexicon.knows(letters, start, end) {
       result.size > 0 and result[0].end <= end
@@ -76,17 +115,24 @@ fn words_at(start: Size, reading: Reading, letters: [u8], lexicon: Lexicon) -> L
 // Leftover letters run up to a word or to the end. They never hide a whole listed word, since the
 // division that uses it says the same thing better.
 fn leftovers_at(start: Size, reading: Reading, words: [List<Piece>]) -> List<Piece> {
-  proved require words.size == reading.letters.size
+  proved require start < words.size and words.size == reading.letters.size
   proved require every at, listed in words {
     every word in listed { word.end > at }
   }
 
   claim every piece in result { fits(piece, start, reading) and piece.kind is :leftover }
+  proved require every pin in reading.pins { words[pin.start].size > 0 }
+  claim every piece in result { piece.end == words.size or words[piece.end].size > 0 }
+  claim if reading.is_outside_pins(start) and words[start].size == 0 { result.size > 0 }
   claim every piece in result { words[start].size == 0 or piece.end < words[start][0].end }
 
   var pieces = List<Piece>(), first_word_end = Int.max_value()
   for end in start + 1..=reading.next_pinned(start) {
     invariant end <= first_word_end
+    invariant if words[start].size == 0 and pieces.size == 0 {
+      first_word_end == Int.max_value() and end <= words.size and words[end - 1].size == 0
+    }
+
     invariant end == start + 1 or words[start].size == 0 or first_word_end <= words[start][0].end
     invariant every piece in pieces { words[start].size == 0 or piece.end < words[start][0].end }
 

@@ -32,6 +32,17 @@ pub spec fn Reading.is_unpinned(self, start: Int, end: Int) -> Bool {
   every pin in @pins { pin.end <= start or end <= pin.start }
 }
 
+// Whether a break here would split no pinned word.
+pub spec fn Reading.is_outside_pins(self, at: Int) -> Bool {
+  every pin in @pins { at <= pin.start or pin.end <= at }
+}
+
+pub spec fn Reading.pinned_capitals(self) -> Int {
+  range_list(0, @letters.size).count(
+    at => @letters.get(at) is some(letter) and is_capital(letter) and not @is_unpinned(at, at + 1)
+  )
+}
+
 // Returns the position of the first pinned letter from `start` on, or the size if there's none.
 pub fn Reading.next_pinned(self, start: Size) -> Size {
   claim result <= @letters.size

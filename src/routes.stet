@@ -3,7 +3,7 @@
 // It first works out the best score from every state to the end. With that, the best route is found
 // by always taking the best step, and each later one by leaving an earlier route at a single step.
 // So the time doesn't depend on how many divisions there are.
-import ./pieces { Piece }
+import ./pieces { Piece, can_go_on, has_no_dead_end }
 import ./ranking { Tally }
 import ./reading { Reading }
 import ./review { Score }
@@ -87,7 +87,8 @@ type Search {
 
 // Returns up to `count` routes, best first. `other` is the reading whose breaks they should avoid.
 pub fn best_routes(pieces: [List<Piece>], other: Reading, spare: Size, count: Size) -> List<Route> {
-  proved require goes_forward(pieces)
+  proved require goes_forward(pieces) and has_no_dead_end(pieces) and count > 0
+  claim 1 <= result.size <= count
   claim every route in result {
     progress(route, pieces, other, spare).state.at == pieces.size
   }
@@ -99,6 +100,7 @@ pub fn best_routes(pieces: [List<Piece>], other: Reading, spare: Size, count: Si
 
   search = Search.new(pieces, other, spare)
   var routes = List<Route>(), branches = List<Branch>()
+  proof reaches_the_end(State { at: 0, spare }, pieces, other)
   routes.push(search.finish([], 0, edit branches))
   while routes.size < count {
     invariant routes.size > 0
@@ -227,7 +229,7 @@ fn Search.best_through(self, step: Step) -> Score {
 // Completes a route in the best way, and notes each place where another could turn off from the new
 // part of it. `number` is the route's own position among the routes.
 fn Search.finish(self, take route: Route, number: Size, edit branches: List<Branch>) -> Route {
-  proved require @is_solved_from(0)
+  proved require @is_solved_from(0) and @outlook(route) is not none
   claim progress(result, @pieces, @other, @max_spare).state.at == @pieces.size
   claim @outlook(old route) == progress(result, @pieces, @other, @max_spare).tally
   claim every branch in branches {
@@ -260,6 +262,7 @@ fn Search.finish(self, take route: Route, number: Size, edit branches: List<Bran
     }
 
     var steps = @steps(state)
+    prove steps.size > 0  // So the search never gives up.
     best = steps.remove(
       steps.find_min_by(step => @best_through(step)) else panic("leftovers bridge any two words")
     )

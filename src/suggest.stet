@@ -28,9 +28,20 @@ pub spec fn are_ranked(list: [Reading], puzzle: Puzzle, side: Side, lists: WordL
   }
 }
 
-// Returns up to `count` readings, best first. There are none if the puzzle is empty, or if the
-// added letters that are pinned are already over the limit.
+// There's nothing to suggest if the puzzle is empty, or if the added letters that are pinned are
+// already over the limit.
+pub spec fn can_suggest(puzzle: Puzzle, side: Side) -> Bool {
+  puzzle.solution.letters.size > 0
+    and (side is :solution or puzzle.picture.pinned_capitals() <= puzzle.added_limit)
+}
+
+// Returns up to `count` readings, best first.
 pub fn suggestions(puzzle: Puzzle, side: Side, lists: WordLists, count: Size) -> List<Reading> {
+  proved require count > 0
+
+  // **Always an offer.** The rules below can't be kept by suggesting nothing.
+  claim (result.size > 0) == can_suggest(puzzle, side) and result.size <= count
+
   // **Pins and the limit.** No suggestion disturbs a pinned word or adds too many letters.
   claim every suggestion in result { obeys_rules(suggestion, puzzle, side) }
 

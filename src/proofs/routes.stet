@@ -79,3 +79,18 @@ spec fn Search.keeps_promise(self, branch: Branch, route: [Size]) -> Bool {
   branch.depth <= route.size
     and @outlook(route[..branch.depth] + [branch.choice]) == branch.total.tally()
 }
+
+proof fn reaches_the_end(state: State, pieces: [List<Piece>], other: Reading) {
+  require goes_forward(pieces) and has_no_dead_end(pieces)
+  require can_go_on(pieces, state.at, state.follows_leftover)
+  decreases max(pieces.size - state.at, 0)
+  claim least_rest(state, pieces, other) is not none
+
+  if state.at < pieces.size
+      and pieces[state.at].find_where(
+        piece => not (state.follows_leftover and piece.kind is :leftover)
+      ) is some(choice) {
+    reaches_the_end(state_after(pieces[state.at][choice], state), pieces, other)
+    prove least_through(choice, state, pieces, other) is not none
+  }
+}
