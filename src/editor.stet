@@ -17,8 +17,8 @@ pub type Editor {
   pub readonly cursor: Place,
   past: List<Frozen<Version>> = [],
   undone: List<Frozen<Version>> = [],
-  // The puzzle as it is in its file.
-  saved: Frozen<Puzzle>,
+  // The puzzle as it is in its file, or none if that isn't known.
+  saved: Frozen<Puzzle>?,
   pub is_confirming_quit: Bool = false,
   // Which suggestion is selected.
   pub selected: Size = 0,
@@ -46,9 +46,15 @@ pub fn Editor.side(self) -> Side { @board.target.other() }
 
 fn Editor.reading(self) -> read Reading { @puzzle().reading(@side()) }
 
-pub fn Editor.has_unsaved_changes(self) -> Bool { @puzzle() != @saved.value }
+pub fn Editor.has_unsaved_changes(self) -> Bool {
+  not (@saved is some(saved) and saved.value == @puzzle())
+}
 
 pub fn Editor.mark_saved(edit self) { @saved = Frozen.of(@puzzle()) }
+
+// The save may have replaced the file before it failed, so undoing doesn't get back to what's
+// there.
+pub fn Editor.mark_save_failed(edit self) { @saved = none }
 
 // Judges a reading as if it were this side of the puzzle.
 pub fn Editor.review(self, reading: Reading, side: Side) -> Review {

@@ -12,6 +12,7 @@ with Env = FakeEnv { vars: Map(), arguments: ["p.json"] },
   Terminal = FakeTerminal.new()
 
 const save = "\x13"
+const undo = "\x1a"
 const quit = "\x11"
 
 fn saved_file() -> Text { Fs.files["p.json"].utf8_lossy() }
@@ -55,6 +56,21 @@ test "a puzzle that can't be saved is printed at the end" {
   Fs.free_bytes = 0
   expect run_with("re{quit}y{quit}n") == 1
   expect Stdout.out.contains(`"solution": "re"`)
+}
+
+test "after a failed save the puzzle counts as unsaved, even if it's as it was opened" {
+  Fs.files["p.json"] = copy `{"pictures":"re","solution":"re","added_limit":4}`.bytes
+  Fs.free_bytes = 0
+  expect run_with("{each(save, "a{save}{undo}")}{quit}n") == 1
+  expect Stdout.out.contains(`"solution": "re"`)
+}
+
+test "work that can't be saved after a hangup is printed" {
+  Fs.free_bytes = 0
+  Signals.after(2s, :hup)
+  _ = run_with("re")
+  expect Stdout.out.contains(`"solution": "re"`)
+    and Log.lines.any(line => line.contains("not saved"))
 }
 
 test "a file that isn't a puzzle is left alone" {

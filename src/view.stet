@@ -41,6 +41,7 @@ pub fn show(edit editor: Editor, save: fn(Puzzle) fails io.Error) {
 // Tells the writer how it went, and returns whether the puzzle was saved.
 fn try_save(edit editor: Editor, save: fn(Puzzle) fails io.Error) -> Bool {
   save(editor.puzzle()) catch e {
+    editor.mark_save_failed()
     editor.notice = "Not saved: {e}. If you quit, the puzzle will be printed."
     return false
   }
