@@ -3,6 +3,7 @@
 //
 // An editor for rebuses, which keeps two phrases on one string of letters.
 import cli
+import file_changes
 import io
 import screen_io { ScreenIo }
 import terminal
@@ -13,6 +14,9 @@ import ./lexicon { WordLists }
 import ./puzzle_file
 import ./storage { Storage }
 import ./view
+
+// **No overwriting.** Apart from reading, the program reaches files only through Storage.
+claim never uses files except [io.read, io.read_text, file_changes.snapshot, Storage.save]
 
 // Edits the rebus in the file PUZZLE, which may be new. If either kind of list isn't given, a small
 // Italian one is used.

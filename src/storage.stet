@@ -29,6 +29,15 @@ pub fn Storage.has_failed(self) -> Bool { not @maybe_written.is_empty() }
 
 // Fails with `changed`, and leaves the file alone, if somebody else has written it.
 pub fn Storage.save(edit self, puzzle: Puzzle) {
+  // The file is replaced only if it holds what this program last read, wrote or tried to write.
+  claim never uses files except [file_changes.snapshot, Snapshot.replace_if_unchanged]
+  claim before Snapshot.replace_if_unchanged(expected, _, _) {
+    expected.bytes == old @last_seen.bytes
+      or (expected.bytes is some(bytes) and (old @maybe_written).has(bytes))
+  }
+
+  claim if succeeds { Snapshot.replace_if_unchanged returned _ }
+
   if @has_failed() {
     current = file_changes.snapshot(@path)
     if current.bytes is some(bytes) and @maybe_written.has(bytes) { @last_seen = current }
