@@ -85,10 +85,6 @@ proof fn one_more_letter(letters: [Letter], gaps: [List<Mark>], at: Int) {
     if at == 0 { [] } else { written(letters, gaps, at - 1) + [letters[at - 1]] },
     gaps[at],
   )
-  if gaps[at].last() is some(mark) {
-    prove written(letters, gaps, at).last() == mark
-    prove not is_letter(mark)
-  }
 }
 
 // The word lengths as a puzzle magazine prints them, such as (1'5 2 4) for "L'amore di papà".

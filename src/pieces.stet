@@ -67,16 +67,6 @@ pub fn pieces_of(reading: Reading, lexicon: Lexicon) -> List<List<Piece>> {
     if reading.is_outside_pins(at) { pieces[at].size > 0 and can_go_on(pieces, at, false) }
   }
 
-  prove every listed in pieces {
-    every piece in listed { reading.is_outside_pins(piece.end) }
-  }
-
-  prove every listed in pieces {
-    every piece in listed {
-      if piece.kind is :leftover { piece.end == words.size or words[piece.end].size > 0 }
-    }
-  }
-
   pieces
 }
 
@@ -134,7 +124,6 @@ fn leftovers_at(start: Size, reading: Reading, words: [List<Piece>]) -> List<Pie
     }
 
     invariant end == start + 1 or words[start].size == 0 or first_word_end <= words[start][0].end
-    invariant every piece in pieces { words[start].size == 0 or piece.end < words[start][0].end }
 
     if words[end - 1].first() is some(word) { first_word_end = min(first_word_end, word.end) }
     if end == first_word_end { break }

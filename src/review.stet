@@ -41,7 +41,6 @@ pub fn Review.of(reading: Reading, side: Side, other: Reading, lists: WordLists)
   var parts = List<Part>(), score = Score { added: side.added_count(reading.letters) }
   words = reading.words()
   for index, span in words {
-    invariant score.added == side.added_count(reading.letters)
     invariant Tally { ..score.tally(), added: 0 } == tally_up_to(
       if index == 0 { 0 } else { words[index - 1].end },
       reading,

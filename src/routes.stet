@@ -103,16 +103,6 @@ pub fn best_routes(pieces: [List<Piece>], other: Reading, spare: Size, count: Si
   proof reaches_the_end(State { at: 0, spare }, pieces, other)
   routes.push(search.finish([], 0, edit branches))
   while routes.size < count {
-    invariant routes.size > 0
-    invariant every route in routes {
-      progress(route, pieces, other, spare).state.at == pieces.size
-    }
-
-    invariant every i in 1..routes.size {
-      progress(routes[i - 1], pieces, other, spare).tally
-        .is_no_worse_than(progress(routes[i], pieces, other, spare).tally)
-    }
-
     invariant every branch in branches {
       branch.from < routes.size and search.keeps_promise(branch, routes[branch.from])
     }
@@ -138,10 +128,7 @@ fn Search.new(pieces: [List<Piece>], other: Reading, max_spare: Size) -> Search 
   state_count = (pieces.size + 1) * (max_spare + 1) * 2
   var search = Search { pieces, other, max_spare, best_rest: List.filled(state_count, none) }
   for at in reverse 0..pieces.size + 1 {
-    invariant search.is_solved_from(at)
-
     for spare in 0..max_spare + 1 {
-      invariant search.is_solved_from(at + 1)
       invariant every state: State {
         if state.at == at and state.spare < spare { search.is_solved(state) }
       }

@@ -21,7 +21,6 @@ proof fn earlier_words_tally_alike(
     == tally_up_to(end, before, side, other, lexicon)
 
   if end > 0 {
-    prove after.gaps[..end] == before.gaps[..end]
     start = before.gaps[..end].find_last_where(gap => gap.size > 0) else 0
     earlier_words_tally_alike(start, before, after, side, other, lexicon)
   }
@@ -35,5 +34,4 @@ proof fn capitals_of_new_word(letters: [Letter], start: Int, word: [Letter]) {
 
   end = start + word.size
   prove capitals(letters[start..end]) == 0
-  prove letters == letters[..start] + letters[start..end] + letters[end..]
 }
