@@ -59,6 +59,8 @@ pub fn pieces_of(reading: Reading, lexicon: Lexicon) -> List<List<Piece>> {
   letters = reading.plain_letters()
   words = List.filled_by(letters.size, start => words_at(start, reading, letters, lexicon))
   pieces = List.filled_by(letters.size, start => words[start] + leftovers_at(start, reading, words))
+
+  // A word can follow anything, and outside the pins a leftover starts wherever no word does.
   prove every at, listed in words {
     if listed.size > 0 { pieces[at][0] == listed[0] and can_go_on(pieces, at, true) }
   }
@@ -110,8 +112,8 @@ fn leftovers_at(start: Size, reading: Reading, words: [List<Piece>]) -> List<Pie
     every word in listed { word.end > at }
   }
 
-  claim every piece in result { fits(piece, start, reading) and piece.kind is :leftover }
   proved require every pin in reading.pins { words[pin.start].size > 0 }
+  claim every piece in result { fits(piece, start, reading) and piece.kind is :leftover }
   claim every piece in result { piece.end == words.size or words[piece.end].size > 0 }
   claim if reading.is_outside_pins(start) and words[start].size == 0 { result.size > 0 }
   claim every piece in result { words[start].size == 0 or piece.end < words[start][0].end }

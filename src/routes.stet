@@ -21,57 +21,6 @@ pub fn is_added(piece: Piece, start: Size, spare: Size) -> Bool {
 // `spare` is how many more letters may be added.
 pub data State { at: Size, spare: Size, follows_leftover: Bool = false }
 
-// Where a route has got to, and what its pieces add up to.
-pub spec data Progress { state: State, tally: Tally = Tally {} }
-
-pub spec fn progress(
-  route: [Size],
-  pieces: [List<Piece>],
-  other: Reading,
-  spare: Size,
-) -> Progress {
-  claim result.state.at <= pieces.size and result.state.spare <= spare
-
-  choice = route.last() else return Progress { state: State { at: 0, spare } }
-  before = progress(route[..route.size - 1], pieces, other, spare)
-  piece = piece_chosen(choice, before.state, pieces) else return before
-  Progress {
-    state: state_after(piece, before.state),
-    tally: before.tally.plus(cost_of(piece, before.state, other)),
-  }
-}
-
-spec fn piece_chosen(choice: Int, state: State, pieces: [List<Piece>]) -> Piece? {
-  piece = try (try pieces.get(state.at)).get(choice)
-  if state.at < piece.end <= pieces.size { piece } else { none }
-}
-
-spec fn added_by(piece: Piece, state: State) -> Int {
-  size = piece.end - state.at
-  if piece.kind is :leftover and 0 <= size <= state.spare { size } else { 0 }
-}
-
-spec fn state_after(piece: Piece, state: State) -> State {
-  spare = state.spare - added_by(piece, state)
-  State { at: piece.end, spare, follows_leftover: piece.kind is :leftover }
-}
-
-spec fn cost_of(piece: Piece, state: State, other: Reading) -> Tally {
-  added = added_by(piece, state)
-  Tally {
-    stranded: if piece.kind is :leftover { piece.end - state.at - added } else { 0 },
-    shared_breaks: if other.has_break(piece.end) { 1 } else { 0 },
-    added,
-    words: 1,
-  }
-}
-
-pub spec fn goes_forward(pieces: [List<Piece>]) -> Bool {
-  every start, listed in pieces {
-    every piece in listed { start < piece.end <= pieces.size }
-  }
-}
-
 data Step { choice: Size, to: State, score: Score }
 
 // A route that hasn't been taken yet: it follows an earlier one for `depth` steps, and turns off.
@@ -264,4 +213,57 @@ fn Search.finish(self, take route: Route, number: Size, edit branches: List<Bran
   }
 
   route
+}
+
+// The rest is for claims. proofs/routes.stet says why they hold.
+
+// Where a route has got to, and what its pieces add up to.
+pub spec data Progress { state: State, tally: Tally = Tally {} }
+
+pub spec fn progress(
+  route: [Size],
+  pieces: [List<Piece>],
+  other: Reading,
+  spare: Size,
+) -> Progress {
+  claim result.state.at <= pieces.size and result.state.spare <= spare
+
+  choice = route.last() else return Progress { state: State { at: 0, spare } }
+  before = progress(route[..route.size - 1], pieces, other, spare)
+  piece = piece_chosen(choice, before.state, pieces) else return before
+  Progress {
+    state: state_after(piece, before.state),
+    tally: before.tally.plus(cost_of(piece, before.state, other)),
+  }
+}
+
+spec fn piece_chosen(choice: Int, state: State, pieces: [List<Piece>]) -> Piece? {
+  piece = try (try pieces.get(state.at)).get(choice)
+  if state.at < piece.end <= pieces.size { piece } else { none }
+}
+
+spec fn added_by(piece: Piece, state: State) -> Int {
+  size = piece.end - state.at
+  if piece.kind is :leftover and 0 <= size <= state.spare { size } else { 0 }
+}
+
+spec fn state_after(piece: Piece, state: State) -> State {
+  spare = state.spare - added_by(piece, state)
+  State { at: piece.end, spare, follows_leftover: piece.kind is :leftover }
+}
+
+spec fn cost_of(piece: Piece, state: State, other: Reading) -> Tally {
+  added = added_by(piece, state)
+  Tally {
+    stranded: if piece.kind is :leftover { piece.end - state.at - added } else { 0 },
+    shared_breaks: if other.has_break(piece.end) { 1 } else { 0 },
+    added,
+    words: 1,
+  }
+}
+
+pub spec fn goes_forward(pieces: [List<Piece>]) -> Bool {
+  every start, listed in pieces {
+    every piece in listed { start < piece.end <= pieces.size }
+  }
 }

@@ -66,6 +66,7 @@ pub fn suggestions(puzzle: Puzzle, side: Side, lists: WordLists, count: Size) ->
   best.map(route => follow(route, all_pieces, base, side, spare, scored_against, scored_by))
 }
 
+// Writes out the reading that a route stands for.
 fn follow(
   route: Route,
   all_pieces: [List<Piece>],
@@ -97,10 +98,9 @@ fn follow(
   var divided = copy base, start = 0, spare = room
   for taken, choice in route {
     invariant divided.plain_letters() == base.plain_letters() and divided.keeps_pins_of(base)
-    invariant spare >= 0
+    invariant 0 <= start <= base.letters.size and 0 <= spare <= room
     invariant side is :solution
       or capitals(divided.letters) + spare == capitals(base.letters) + room
-    invariant 0 <= start <= base.letters.size and spare <= room
     invariant start == 0 or start == base.letters.size or divided.gaps[start].size > 0
     invariant divided.letters[start..] == base.letters[start..]
     invariant progress(route[..taken], all_pieces, other, room).state.at == start
@@ -119,6 +119,7 @@ fn follow(
       proof earlier_words_tally_alike(start, before, divided, side, other, lexicon)
     }
 
+    // The piece is now one whole word.
     prove (divided.gaps[..piece.end].find_last_where(gap => gap.size > 0) else 0) == start
 
     start = piece.end
