@@ -43,19 +43,37 @@ words. NOTES.md has the smaller rules.
 ## What's proved
 - Both readings always have the same letters in the same order, ignoring accents, case and
   punctuation, whether the puzzle was typed, changed by a suggestion or read from a file.
-- Every suggestion on offer keeps each pinned word whole, in its place and spelled as it was.
+- Every suggestion on offer keeps each pinned word whole and in its place, with its accents and
+  capitals. The marks after it stay as they were, as in `l'` and `po'`, and so do those that open it,
+  as in `'na`.
 - No suggested picture reading has more added letters than the limit.
-- The numbers in the word lengths, such as `(1'5 2 4)`, are those of the solution as it's written.
+- There's at least one suggestion, unless the puzzle has no letters, or it's for a picture reading
+  whose pinned added letters are over the limit. The search never meets a dead end.
+- No suggestion comes after a worse one, by stranded letters, then shared breaks, added letters and
+  words. Those four are counted in the suggested reading itself, as are the totals for the screen.
+- The word lengths, such as `(1'5 2 4)`, are those of the solution as it's written, with an
+  apostrophe just where one stands between two words.
+- Saving is the only thing that writes a file, and it does so only by a library call that refuses
+  if the file's contents aren't those that the editor expects.
 
 ## What's only tested
 - The table that those proofs share, of which characters are letters and capitals and which
   letter is under each accent.
-- That the search finds every division that it should, and ranks them rightly. It's compared with a
-  slow model that tries every way to place the spaces.
-- What each key does, how pins follow an edit, and that the screen, the file and `--print` show
-  the puzzle and its word lengths faithfully.
-- That a saved puzzle opens as it was left, even after disk faults, and that two editors don't
-  write over each other.
+- Reading the word lists. The ranking's proof takes the words that were read as given.
+- That the suggestions are the best 50 of all divisions, with none missing or repeated, and how
+  their unpinned words are spelled and punctuated. They're compared with a slow model that tries
+  every way to place the spaces in up to nine letters, with accents, punctuation, elided and
+  truncated words, and both kinds of list.
+- What each key does: how pins and their apostrophes follow an edit, that Enter uses the selected
+  suggestion, and what undo and redo bring back. Generated keys are checked against a model.
+- That the screen, the file and `--print` show the puzzle, its suggestions and its word lengths
+  faithfully.
+- That a saved puzzle opens as it was left, even after disk faults or a power cut, and that the
+  editor expects the right contents, so that it doesn't write over another program's change.
+
+## What's checked as it runs
+The proofs are about calls that return. Indexes and sums are checked at run time, as are the
+cursor's place when typing and the selected row on Enter. A failed check abandons that key.
 
 With a million listed words it starts in under a second, and answers a key in about 30 ms on a
 phrase of 2,800 letters. test/large.py runs that case.
