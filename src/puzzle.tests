@@ -126,3 +126,21 @@ test "a word that's erased from the other reading doesn't take a pinned word's a
   puzzle.erase(:picture, Place { gap: at })
   expect puzzle.solution.text() == expected
 }
+
+test "a word that's erased from the other reading doesn't leave its apostrophe on a neighbor" {
+  (solution, word, at, expected) = each(
+    ("un po'", 0, 2, "un"),
+    ("un po’!", 0, 2, "un!"),
+    ("di 'na rosa", 2, 2, "di rosa"),
+    ("«'na rosa»", 1, 0, "«rosa»"),
+  )
+
+  var puzzle = if each(true, false) {
+    with_word_pinned(solution, word)
+  } else {
+    typed(:solution, solution)
+  }
+
+  for _ in 0..2 { puzzle.erase(:picture, Place { gap: at }) }
+  expect puzzle.solution.text() == expected
+}
