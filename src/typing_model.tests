@@ -109,20 +109,33 @@ fn typing_of(key: Key, editor: Editor) -> Typing {
   }
 }
 
-// Returns where a pinned word should be afterward, or none if the typing changed it.
-fn followed(pin: Span, typing: Typing, is_own_reading: Bool) -> Span? {
+// Returns where a word should be afterward, or none if the typing changed it.
+fn followed(word: Span, typing: Typing, is_own_reading: Bool) -> Span? {
   // Each letter is labeled with its old position, and a new letter or break with -1.
-  var labels = List.filled_by(pin.end, at => at)
+  var labels = List.filled_by(word.end, at => at)
   match typing {
-    :add_letter(at) if at < pin.end => labels.insert(at, -1)
-    :add_mark(at) if is_own_reading and pin.start < at < pin.end => labels.insert(at, -1)
-    :erase_letter(at) if at < pin.end => _ = labels.remove(at)
+    :add_letter(at) if at < word.end => labels.insert(at, -1)
+    :add_mark(at) if is_own_reading and word.start < at < word.end => labels.insert(at, -1)
+    :erase_letter(at) if at < word.end => _ = labels.remove(at)
     else => {}
   }
 
-  start = try labels.find(pin.start)
-  if labels.size - start != pin.end - pin.start { return none }
+  start = try labels.find(word.start)
+  if labels.size - start != word.end - word.start { return none }
   Span { start, end: labels.size }
+}
+
+// While the other reading is edited, no word gains an apostrophe, and no pinned word loses one.
+fn check_apostrophes(was: Reading, now: Reading, typing: Typing) {
+  for word in was.words() {
+    moved = followed(word, typing, false) else continue
+    for (had, has) in [
+      (has_apostrophe_before(was, word), has_apostrophe_before(now, moved)),
+      (has_apostrophe_after(was, word), has_apostrophe_after(now, moved)),
+    ] {
+      expect has == had or (had and not was.pins.has(word))
+    }
+  }
 }
 
 fn check_pins_follow(before: Editor, after: Editor, typing: Typing, screen: Str) {
@@ -134,13 +147,10 @@ fn check_pins_follow(before: Editor, after: Editor, typing: Typing, screen: Str)
     for pin in was.pins {
       moved = followed(pin, typing, side == before.side()) else continue
       expect now.spelling(moved) == was.spelling(pin)
-      if side != before.side() {
-        expect has_apostrophe_before(now, moved) or not has_apostrophe_before(was, pin)
-        expect has_apostrophe_after(now, moved) or not has_apostrophe_after(was, pin)
-      }
-
       expected.push(moved)
     }
+
+    if side != before.side() { check_apostrophes(was, now, typing) }
 
     expect now.pins == expected
     if expected.size < was.pins.size { has_unpinned = true }
@@ -277,4 +287,29 @@ test "every edit is tried at every place in both readings, and undone and redone
   pressed.grow_by(steps, :right)
   pressed.extend([key, :enter, :undo, :undo, :redo, :redo])
   check_keys(start, pressed)
+}
+
+const few_gaps: List<Text> = ["", " ", "'", "' ", " '", "''"]
+
+test "in every short solution, apostrophes stay with their words as the pictures are edited" {
+  set_time_limit(120s)
+  solution = Reading.parse("{each(few_gaps)}a{each(few_gaps)}r{each(few_gaps)}e{each(few_gaps)}")
+  for pinned in 0..(1 << solution.words().size) {
+    var puzzle = Puzzle.of(Reading.parse("are"), solution, 4) else panic("they're the same")
+    for index, word in solution.words() {
+      if (pinned >> index) % 2 == 1 { puzzle.toggle_pin(:solution, word) }
+    }
+
+    for at in 0..=3 {
+      var longer = copy puzzle
+      _ = longer.insert(:picture, Place { gap: at }, :letter('a'))
+      check_apostrophes(puzzle.solution, longer.solution, :add_letter(at))
+    }
+
+    for at in 0..3 {
+      var shorter = copy puzzle
+      shorter.erase(:picture, Place { gap: at })
+      check_apostrophes(puzzle.solution, shorter.solution, :erase_letter(at))
+    }
+  }
 }
