@@ -21,7 +21,7 @@ Typing
 - A letter reaches the other reading small and without its accent, and joins the word before it.
 - Added letters and pinned words are always kept apart from their neighbors, by a space if nothing else.
 - Changing a pinned word's letters from either reading, or splitting it, unpins it and says so.
-- A pinned word keeps its apostrophe, as in l', po' or 'na, while the other reading is edited.
+- A pinned word keeps its apostrophe, as in l', po' or 'na, while the other reading is edited. A word that's erased from there takes its own apostrophes with it.
 - The writer may type more added letters than the limit, and is warned.
 
 Word lists

@@ -98,19 +98,26 @@ fn Reading.make_room(edit self, at: Size) -> Place {
   Place { gap: at, offset: 2 }
 }
 
-// Drops a letter that was erased in the other reading. If it was a whole word, one of its gaps goes
-// with it, so that stray spaces don't pile up where nobody is typing. A gap that has a pinned
-// word's apostrophe stays.
+// Drops a letter that was erased in the other reading. If it was a whole word, its apostrophes go
+// with it, and so does one of its gaps, so that stray spaces don't pile up where nobody is typing.
+// A gap that has a pinned word's apostrophe stays.
 pub fn Reading.follow_removal(edit self, at: Size) {
   require at < @letters.size
   claim @letters == (old @letters).without(at)
 
   if not is_word(@gaps, Span { start: at, end: at + 1 }) { return @remove_letter(at) }
   if @letters.size == 1 { return @replace_with_gap(at, []) }
+
+  // The first mark belongs to the word before, and the last may belong to a pinned word after.
+  var before = copy @gaps[at], after = copy @gaps[at + 1]
+  kept_before = if at > 0 { 1 } else { 0 }
+  kept_after = if @has_pinned_opening(at + 1) { 1 } else { 0 }
+  while before.size > kept_before and is_apostrophe(before[before.size - 1]) { _ = before.pop() }
+  while after.size > kept_after and is_apostrophe(after[0]) { after.remove(0) }
+
   is_last = at + 1 == @letters.size
   keeps_both = if is_last { @has_pinned_closing(at) } else { @has_pinned_opening(at + 1) }
-  if keeps_both { return @remove_letter(at) }
-  @replace_with_gap(at, if is_last { @gaps[at + 1] } else { @gaps[at] })
+  @replace_with_gap(at, if keeps_both { before + after } else if is_last { after } else { before })
 }
 
 // Puts a space wherever a capital meets a small letter.
