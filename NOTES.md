@@ -42,3 +42,4 @@ Saving
 - Ctrl-Q and Ctrl-C ask before leaving unsaved changes. If the terminal closes or a signal stops the program, they're saved.
 - A file that another program has changed isn't replaced. After any failed save, the puzzle counts as unsaved until a save succeeds. If none does, it's printed on quitting, and the exit code is 1.
 - The file is JSON. One whose readings differ, or that has an unknown field, isn't opened. Its word lengths are always counted again.
+- `--print` keeps the notes' tabs and line breaks, and shows any other control character as U+FFFD.
