@@ -144,3 +144,9 @@ test "a word that's erased from the other reading doesn't leave its apostrophe o
   for _ in 0..2 { puzzle.erase(:picture, Place { gap: at }) }
   expect puzzle.solution.text() == expected
 }
+
+// A word list is an easy thing to paste by mistake. If each letter looked at all of the others,
+// this would run out of time.
+test "a very long paste doesn't freeze the editor" {
+  expect typed(:solution, "rosa ".repeat(50_000)).picture.size() == 200_000
+}
