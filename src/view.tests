@@ -139,3 +139,14 @@ test "a screen of any size can be drawn" (columns: u8, rows: u8) {
   var desk = Desk.new(Int(columns), Int(rows))
   _ = desk.press("Rosario romano\t")
 }
+
+// Work that grows by the square of the paste would run out of steps.
+test "a very long paste is answered, wherever it goes, and can be undone" {
+  var desk = Desk.new()
+  _ = desk.press("mare{pin}{each("", "{home}\t")}")
+  before = copy desk.editor.puzzle()
+  desk.editor.type_text("l'oroRIrosa ".repeat(10_000))
+  expect desk.editor.puzzle().solution.size() == 100_004
+  desk.editor.undo()
+  expect desk.editor.puzzle() == before
+}
