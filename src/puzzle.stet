@@ -57,7 +57,9 @@ pub fn Puzzle.insert(edit self, side: Side, place: Place, symbol: Symbol) -> Pla
     :solution => insert_in(edit @solution, edit @picture, place, symbol)
   }
 
-  @picture.separate_capitals()
+  // A paste comes here for each symbol, so this looks only at the gaps beside the new one.
+  for gap in place.gap..=after.gap { @picture.separate_capitals_at(gap) }
+
   after
 }
 

@@ -124,9 +124,15 @@ pub fn Reading.follow_removal(edit self, at: Size) {
 pub fn Reading.separate_capitals(edit self) {
   claim @letters == old @letters
 
-  for at in 1..@letters.size {
-    if is_capital(@letters[at - 1]) != is_capital(@letters[at]) and not @has_break(at) {
-      @insert_mark(Place { gap: at }, ' ')
-    }
+  for at in 1..@letters.size { @separate_capitals_at(at) }
+}
+
+// Puts a space in this gap if a capital meets a small letter there.
+pub fn Reading.separate_capitals_at(edit self, at: Size) {
+  claim @letters == old @letters
+
+  if not 0 < at < @letters.size or @has_break(at) { return }
+  if is_capital(@letters[at - 1]) != is_capital(@letters[at]) {
+    @insert_mark(Place { gap: at }, ' ')
   }
 }
