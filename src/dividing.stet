@@ -43,13 +43,20 @@ pub spec fn Reading.keeps_pins_of(self, before: Reading) -> Bool {
     (every at in pin.start..pin.end { @letters[at] == before.letters[at] })
       // This has the apostrophe of l' or po'.
       and @gaps[pin.end] == before.gaps[pin.end]
-      // This has the apostrophe of 'na.
+      // These have the apostrophe of 'na, at the start of the phrase or after another word.
+      and (pin.start > 0 or @gaps[0] == before.gaps[0])
       and keeps_opening(@gaps[pin.start], before.gaps[pin.start])
   }
 }
 
 // Whether a gap still ends with the marks that opened the next word: those after its last space,
-// or if it had no space, all but the first.
+// or if it had no space, all but the first. Nor has that word been given an apostrophe.
 pub spec fn keeps_opening(gap: [Mark], before: [Mark]) -> Bool {
-  before.size == 0 or gap.ends_with(before[(before.find_last(' ') else 0) + 1..])
+  (before.size == 0 or gap.ends_with(before[(before.find_last(' ') else 0) + 1..]))
+    and (opens_with_apostrophe(before) or not opens_with_apostrophe(gap))
+}
+
+// One that's alone between two words belongs to the first.
+spec fn opens_with_apostrophe(gap: [Mark]) -> Bool {
+  gap.size > 1 and gap[gap.size - 1] is '\'' | '’'
 }
