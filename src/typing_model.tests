@@ -109,6 +109,51 @@ fn typing_of(key: Key, editor: Editor) -> Typing {
   }
 }
 
+fn cursor_index(editor: Editor) -> Int {
+  Place { gap, offset } = editor.cursor
+  gap + editor.puzzle().reading(editor.side()).gaps[..gap].sum(marks => marks.size) + offset
+}
+
+// Whether these are the expected characters, with at most two spaces put in to keep words apart.
+fn is_spaced_from(chars: [Char], expected: [Char]) -> Bool {
+  var matched = 0
+  for char in chars {
+    if expected.get(matched) == char { matched += 1 } else if char != ' ' { return false }
+  }
+
+  matched == expected.size and chars.size <= expected.size + 2
+}
+
+// The reading that's typed in changes as a line of text would, and so does its cursor.
+fn check_line(key: Key, typing: Typing, before: Editor, after: Editor) {
+  var line = before.puzzle().reading(before.side()).text().char_list()
+  var cursor = cursor_index(before)
+  match typing {
+    :add_letter(_) | :add_mark(_) => {
+      line.insert(cursor, key.sequence.char_list()[0])
+      cursor += 1
+    }
+    :erase_letter(_) | :erase_mark => {
+      if key is :backspace { cursor -= 1 }
+      _ = line.remove(cursor)
+    }
+    :nothing => match key {
+      :left => cursor = max(cursor - 1, 0)
+      :right => cursor = min(cursor + 1, line.size)
+      :home => cursor = 0
+      :end => cursor = line.size
+      else => {}
+    }
+  }
+
+  now = after.puzzle().reading(before.side()).text().char_list()
+  if typing is :nothing { expect now == line }
+  expect is_spaced_from(now, line)
+  if key is not :tab {
+    expect is_spaced_from(now[..cursor_index(after)], line[..cursor])
+  }
+}
+
 // Returns where a word should be afterward, or none if the typing changed it.
 fn followed(word: Span, typing: Typing, is_own_reading: Bool) -> Span? {
   // Each letter is labeled with its old position, and a new letter or break with -1.
@@ -211,7 +256,11 @@ fn check_reading_key(key: Key, before: Editor, after: Editor, screen: Str) {
   match key {
     :pin => check_pin_key(before, after)
     :enter => check_enter(before, after)
-    else => check_pins_follow(before, after, typing_of(key, before), screen)
+    else => {
+      typing = typing_of(key, before)
+      check_line(key, typing, before, after)
+      check_pins_follow(before, after, typing, screen)
+    }
   }
 }
 
