@@ -5,7 +5,11 @@
 - **Is the limit on added letters for the whole puzzle, or for each picture?** Taken as the whole puzzle. It starts at 4.
 - **Should the other reading be divided again at each key?** Taken as no. Its letters change at once, but its spaces move only when the writer uses a suggestion.
 - **How is an elision counted?** As two words with the apostrophe between them, so "L'amore" is (1'5). Any other punctuation is printed as a space.
-- **Should an apostrophe that isn't an elision be printed too?** Taken as yes if it's between two words, even beside a space. So "un po' di" is (2 2'2), and "un po'" is (2 2).
+- **Should an apostrophe that isn't an elision be printed too?** Taken as yes if it's between two words, even beside a space. So "un po' di" is (2 2'2), and "un po'" is (2 2). Single quotes can't be told from apostrophes, so "dice ‘amore’ piano" is (4 5'5). The alternative is to print only one that touches a letter on both sides.
+- **Where should work go if it can't be saved and the terminal has closed?** Today it's lost. That happens if the file was changed, moved or deleted meanwhile, or the disk is full. The alternative is a rescue file beside the puzzle, which needs leave to write a second file.
+- **Should one division be offered in several spellings?** Taken as no. So with "un" listed before "un'", the suggestion is "un amica" (2 5), and never "un'amica" (2'5). And if the reading already has the word "citta", the list's "città" isn't offered.
+- **Should a new word keep the apostrophe that opened an old one?** Taken as yes, since it may be a quote. So "la 'na ve" is divided again as "la 'nave".
+- **Should the search choose which letters to add?** Taken as no: they're added from left to right, and never hide a listed word. So with a limit of 4, "X re [zzzz]" is offered and "[x] re ZZZZ" isn't, though it strands fewer. Nor is "TRE" offered for "T re", though it may share fewer breaks.
 
 ## Rules that must always hold
 1. My two readings always have the same letters in the same order, ignoring accents and punctuation.
@@ -27,7 +31,7 @@ Typing
 Word lists
 - A list's phrases are split into words. An entry with a character that can't be typed is left out, and counted at the start.
 - A picture's name may be used in the solution too.
-- If words differ only in accents or case, the first that's listed is suggested.
+- If words differ only in accents, case or a final apostrophe, the first that's listed and can stand there is suggested. An opening apostrophe, as in 'na, isn't read.
 - A word that ends in a consonant and an apostrophe, such as l', is used only before a vowel or an h.
 
 Suggestions
@@ -39,7 +43,7 @@ Suggestions
 - The marks that open a word, as in 'na or «re, are those after the last space before it. If there's no space, they're all but the first.
 
 Saving
-- Ctrl-Q and Ctrl-C ask before leaving unsaved changes. If the terminal closes or a signal stops the program, they're saved.
-- A file that another program has changed isn't replaced. After any failed save, the puzzle counts as unsaved until a save succeeds. If none does, it's printed on quitting, and the exit code is 1.
+- Ctrl-Q and Ctrl-C ask before leaving unsaved changes. If the terminal closes or a signal stops the program, they're saved if they can be.
+- A file that another program has changed isn't replaced, and one that it has deleted isn't made again. After any failed save, the puzzle counts as unsaved until a save succeeds. If none does, it's printed on quitting, and the exit code is 1.
 - The file is JSON. One whose readings differ, or that has an unknown field, isn't opened. Its word lengths are always counted again.
 - `--print` keeps the notes' tabs and line breaks, and shows any other control character as U+FFFD.

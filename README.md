@@ -45,7 +45,7 @@ words. NOTES.md has the smaller rules.
   punctuation, whether the puzzle was typed, changed by a suggestion or read from a file.
 - Every suggestion on offer keeps each pinned word whole and in its place, with its accents and
   capitals. The marks after it stay as they were, as in `l'` and `po'`, and so do those that open it,
-  as in `'na`.
+  as in `'na`. It's never given an apostrophe of its own.
 - No suggested picture reading has more added letters than the limit.
 - There's at least one suggestion, unless the puzzle has no letters, or it's for a picture reading
   whose pinned added letters are over the limit. The search never meets a dead end.
@@ -54,18 +54,21 @@ words. NOTES.md has the smaller rules.
 - The word lengths, such as `(1'5 2 4)`, are those of the solution as it's written, with an
   apostrophe just where one stands between two words.
 - Saving is the only thing that writes a file, and it does so only by a library call that refuses
-  if the file's contents aren't those that the editor expects.
+  if the file's contents aren't those that the editor expects. That call can miss another program's
+  write in the instant between its check and its own write.
 
 ## What's only tested
-- The table that those proofs share, of which characters are letters and capitals and which
-  letter is under each accent.
-- Reading the word lists. The ranking's proof takes the words that were read as given.
+- What those proofs share with the code: which characters are letters and capitals, which letter is
+  under each accent, and what counts as one whole word.
+- Reading the word lists, and which of them each reading uses. The ranking's proof takes the words
+  as given.
 - That the suggestions are the best 50 of all divisions, with none missing or repeated, and how
   their unpinned words are spelled and punctuated. They're compared with a slow model that tries
   every way to place the spaces in up to nine letters, with accents, punctuation, elided and
   truncated words, and both kinds of list.
-- What each key does: how pins and their apostrophes follow an edit, that Enter uses the selected
-  suggestion, and what undo and redo bring back. Generated keys are checked against a model.
+- What each key does: where a character and the cursor go, how pins and apostrophes follow an edit,
+  that Enter uses the selected suggestion, and what undo and redo bring back. Generated keys are
+  checked against a model.
 - That the screen, the file and `--print` show the puzzle, its suggestions and its word lengths
   faithfully.
 - That a saved puzzle opens as it was left, even after disk faults or a power cut, and that the
@@ -76,4 +79,6 @@ The proofs are about calls that return. Indexes and sums are checked at run time
 cursor's place when typing and the selected row on Enter. A failed check abandons that key.
 
 With a million listed words it starts in under a second, and answers a key in about 30 ms on a
-phrase of 2,800 letters. test/large.py runs that case.
+phrase of 2,800 letters. test/large.py runs that case. The search takes time and memory for each
+letter times the limit on added letters, so with a limit of 2,800 that phrase needs 0.6 s and 600 MB.
+It's also slow on tens of thousands of letters in a row that have no listed word.

@@ -64,7 +64,7 @@ fn run_on_screen(edit state: State) -> ui.Ending {
   ending
 }
 
-// Work is lost only if the writer chooses that. What can't be saved is printed.
+// What can't be saved is printed, though nobody sees that if the terminal has closed.
 fn keep_unsaved_work(edit state: State, ending: ui.Ending) {
   if not state.editor.has_unsaved_changes() { return }
   if ending is :interrupted {
