@@ -1,7 +1,8 @@
 // These run the real program on a simulated machine, beside another copy or through power cuts.
 import extra/tui
 import server/scenarios {
-  HostProcess, becomes_true, power_loss, read_file, start_command, write_file,
+  HostProcess, becomes_true, power_loss, read_file, remove_file, run_command, start_command,
+  write_file,
 }
 import ./main
 import ./puzzle_file
@@ -62,5 +63,68 @@ test "a kill or a power cut during a save leaves the old puzzle or the new one" 
     power_loss()
     solution = puzzle_file.decode(read_file("p.json") else panic("it's gone")).solution.text()
     expect solution == "remo" or (solution == "re" and not is_saved)
+  })
+}
+
+// Saves "Rosario", and types " romano" after it.
+fn editor_with_unsaved_work() -> HostProcess {
+  app = open_editor()
+  app.type_text("Rosario\x13")
+  expect becomes_true(5s, () => screen(app).contains("Saved."))
+  app.type_text(" romano")
+  expect becomes_true(5s, () => screen(app).contains("(7 6)"))
+  app
+}
+
+fn hang_up(app: HostProcess) {
+  app.signal(:hup)
+  expect app.wait_for_exit(5s) is not none
+}
+
+fn holds_the_work(path: Str) -> Bool {
+  run_command("{path} --print").stdout
+    == "Rebus (7 6)\nPictures: rosarioromano\nSolution: Rosario romano\n"
+}
+
+test "work is rescued if the file was changed and the terminal closes" with scenarios {
+  scenarios.run(main.main, autostart: false, () => {
+    app = editor_with_unsaved_work()
+    write_file("p.json", "shopping list")
+    hang_up(app)
+    power_loss()
+    expect read_file("p.json") == "shopping list" and holds_the_work("p.json.rescue")
+
+    // The editor can't open what the other program wrote, but it still says where the work is.
+    refused = run_command("p.json")
+    expect refused.exit_code == 1 and refused.stderr.contains("can't open the puzzle")
+    expect refused.stderr.contains("p.json.rescue")
+  })
+}
+
+test "work is rescued under a free name if the file was deleted" with scenarios {
+  scenarios.run(main.main, autostart: false, () => {
+    app = editor_with_unsaved_work()
+    remove_file("p.json")
+    write_file("p.json.rescue", "older work")
+    hang_up(app)
+    expect read_file("p.json.rescue") == "older work" and holds_the_work("p.json.rescue2")
+    expect read_file("p.json") is none
+
+    reopened = screen(open_editor())
+    expect reopened.contains("Rebus ()") and reopened.contains("p.json.rescue")
+  })
+}
+
+test "there's no rescue file if no save has failed" with scenarios {
+  scenarios.run(main.main, autostart: false, () => {
+    app = editor_with_unsaved_work()
+    hang_up(app)
+    expect holds_the_work("p.json") and read_file("p.json.rescue") is none
+
+    reopened = open_editor()
+    expect not screen(reopened).contains("rescue")
+    reopened.type_text(" d'oro\x11n")
+    expect reopened.wait_for_exit(5s) == 0
+    expect holds_the_work("p.json") and read_file("p.json.rescue") is none
   })
 }
