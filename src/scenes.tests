@@ -7,19 +7,19 @@ import server/scenarios {
 import ./main
 import ./puzzle_file
 
-fn screen(app: HostProcess) -> Text {
+pub fn screen(app: HostProcess) -> Text {
   var pane = tui.Pane.new(80, 24, 0)
   _ = pane.push(app.terminal_output().bytes)
   pane.frame(0).text()
 }
 
-fn open_editor() -> HostProcess {
+pub fn open_editor() -> HostProcess {
   app = start_command("p.json", has_terminal: true)
   expect becomes_true(5s, () => screen(app).contains("Solution"))
   app
 }
 
-fn has_answered(app: HostProcess) -> Bool {
+pub fn has_answered(app: HostProcess) -> Bool {
   screen(app).contains("Saved.") or screen(app).contains("Not saved")
 }
 
