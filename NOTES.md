@@ -6,7 +6,7 @@
 - **Should the other reading be divided again at each key?** Taken as no. Its letters change at once, but its spaces move only when the writer uses a suggestion.
 - **How is an elision counted?** As two words with the apostrophe between them, so "L'amore" is (1'5). Any other punctuation is printed as a space.
 - **Should an apostrophe that isn't an elision be printed too?** Taken as yes if it's between two words, even beside a space. So "un po' di" is (2 2'2), and "un po'" is (2 2). Single quotes can't be told from apostrophes, so "dice ‘amore’ piano" is (4 5'5). The alternative is to print only one that touches a letter on both sides.
-- **Where should work go if it can't be saved and the terminal has closed?** Today it's lost. That happens if the file was changed, moved or deleted meanwhile, or the disk is full. The alternative is a rescue file beside the puzzle, which needs leave to write a second file.
+- **May the program have leave to write anywhere?** Taken as no. package.stet can't say "beside the puzzle", so it allows files with `.rescue` in their names, in the working folder and up to 16 folders from the root. A puzzle that's deeper is rescued only if the editor is started in its folder, and otherwise there's a warning on opening. `may edit anything` would lift that limit.
 - **Should one division be offered in several spellings?** Taken as no. So with "un" listed before "un'", the suggestion is "un amica" (2 5), and never "un'amica" (2'5). And if the reading already has the word "citta", the list's "città" isn't offered.
 - **Should a new word keep the apostrophe that opened an old one?** Taken as yes, since it may be a quote. So "la 'na ve" is divided again as "la 'nave".
 - **Should the search choose which letters to add?** Taken as no: they're added from left to right, and never hide a listed word. So with a limit of 4, "X re [zzzz]" is offered and "[x] re ZZZZ" isn't, though it strands fewer. Nor is "TRE" offered for "T re", though it may share fewer breaks.
@@ -18,6 +18,8 @@
 4. The word lengths that are shown, saved and printed are exactly those of my solution.
 5. Of the suggestions that strand equally few letters, the ones that share fewer breaks with my other reading come first.
 6. A saved puzzle opens as I left it, and saving never writes over somebody else's changes.
+7. Work that couldn't be saved is in a rescue file once the editor has ended, if one could be written, and it opens as I left it.
+8. Making a rescue file never replaces or changes a file that's already there.
 
 ## Other rules
 Typing
@@ -44,6 +46,7 @@ Suggestions
 
 Saving
 - Ctrl-Q and Ctrl-C ask before leaving unsaved changes. If the terminal closes or a signal stops the program, they're saved if they can be.
-- A file that another program has changed isn't replaced, and one that it has deleted isn't made again. After any failed save, the puzzle counts as unsaved until a save succeeds. If none does, it's printed on quitting, and the exit code is 1.
+- A file that another program has changed isn't replaced, and one that it has deleted isn't made again. After any failed save, the puzzle counts as unsaved until a save succeeds. If none does, it's rescued as it stands and printed on quitting, even if the writer chooses not to save, and the exit code is 1.
+- On opening, only `PUZZLE.rescue` is looked for, and not the numbered ones. It's mentioned even if the puzzle's own file can't be opened, but not by `--print`.
 - The file is JSON. One whose readings differ, or that has an unknown field, isn't opened. Its word lengths are always counted again.
 - `--print` keeps the notes' tabs and line breaks, and shows any other control character as U+FFFD.

@@ -40,6 +40,19 @@ word, `═` a pinned one, `+` added letters, and `?` stranded letters, which mak
 Suggestions are ranked by fewest stranded letters, then fewest shared breaks, added letters and
 words. NOTES.md has the smaller rules.
 
+If the editor ends with a puzzle that it failed to save, as when another program has changed or
+deleted the file, it writes the puzzle to `rosario.json.rescue`. If that name is taken, it uses the
+first free one of `.rescue2`, `.rescue3` and so on. That's an ordinary puzzle file, which the editor
+names in its last message and never removes. When you open rosario.json, it tells you if
+`rosario.json.rescue` is there.
+
+## Limits
+- If no rescue file can be written either, as when the disk is full or the folder is gone or
+  read-only, the editor says so and only prints the puzzle. If the terminal has closed, the work is
+  then lost.
+- A puzzle that's more than 16 folders from the root is rescued only if you start the editor in its
+  folder.
+
 ## What's proved
 - Both readings always have the same letters in the same order, ignoring accents, case and
   punctuation, whether the puzzle was typed, changed by a suggestion or read from a file.
@@ -53,9 +66,12 @@ words. NOTES.md has the smaller rules.
   words. Those four are counted in the suggested reading itself, as are the totals for the screen.
 - The word lengths, such as `(1'5 2 4)`, are those of the solution as it's written, with an
   apostrophe just where one stands between two words.
-- Saving is the only thing that writes a file, and it does so only by a library call that refuses
-  if the file's contents aren't those that the editor expects. That call can miss another program's
-  write in the instant between its check and its own write.
+- Only saving and rescuing write a file. Saving does so only by a library call that refuses if the
+  file's contents aren't those that the editor expects. That call can miss another program's write
+  in the instant between its check and its own write.
+- Rescuing writes only by a library call that refuses a name that's taken, and a rescue that
+  succeeds has written the puzzle to the file that it reports. On a disk that has neither hard links
+  nor a rename that refuses, that call can miss a file that's made in the same instant.
 
 ## What's only tested
 - What those proofs share with the code: which characters are letters and capitals, which letter is
@@ -73,6 +89,8 @@ words. NOTES.md has the smaller rules.
   faithfully.
 - That a saved puzzle opens as it was left, even after disk faults or a power cut, and that the
   editor expects the right contents, so that it doesn't write over another program's change.
+- That every way of ending after a failed save leads to a rescue, which name the file gets, and the
+  messages about it. test/rescue.py closes a real terminal.
 
 ## What's checked as it runs
 The proofs are about calls that return. Indexes and sums are checked at run time, as are the

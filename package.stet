@@ -5,3 +5,12 @@ limits src/main.stet
   may run nothing
   may read args
   may edit $1
+  // Rescue files. A limit can't say "beside $1", and a * stands for just one name. So these allow
+  // such files in the working folder, and in any that's up to 16 folders from the root.
+  may edit *.rescue*
+  may edit /*.rescue*, /*/*.rescue*, /*/*/*.rescue*, /*/*/*/*.rescue*, /*/*/*/*/*.rescue*
+  may edit /*/*/*/*/*/*.rescue*, /*/*/*/*/*/*/*.rescue*, /*/*/*/*/*/*/*/*.rescue*
+  may edit /*/*/*/*/*/*/*/*/*.rescue*, /*/*/*/*/*/*/*/*/*/*.rescue*, /*/*/*/*/*/*/*/*/*/*/*.rescue*
+  may edit /*/*/*/*/*/*/*/*/*/*/*/*.rescue*, /*/*/*/*/*/*/*/*/*/*/*/*/*.rescue*
+  may edit /*/*/*/*/*/*/*/*/*/*/*/*/*/*.rescue*, /*/*/*/*/*/*/*/*/*/*/*/*/*/*/*.rescue*
+  may edit /*/*/*/*/*/*/*/*/*/*/*/*/*/*/*/*.rescue*, /*/*/*/*/*/*/*/*/*/*/*/*/*/*/*/*/*.rescue*

@@ -6,17 +6,27 @@ import cli
 import file_changes
 import io
 import screen_io { ScreenIo }
+import system
 import terminal
 import extra/term_ui as ui
 import ./card { card }
 import ./editor { Editor }
 import ./lexicon { WordLists }
+import ./puzzle { Puzzle }
 import ./puzzle_file
+import ./rescue
 import ./storage { Storage }
 import ./view
 
-// **No overwriting.** Apart from reading, the program reaches files only through Storage.
-claim never uses files except [io.read, io.read_text, file_changes.snapshot, Storage.save]
+// **No overwriting.** Apart from reading, the program reaches files only to save or rescue.
+claim never uses files except [
+  io.exists,
+  io.read,
+  io.read_text,
+  file_changes.snapshot,
+  Storage.save,
+  rescue.write,
+]
 
 // Edits the rebus in the file PUZZLE, which may be new. If either kind of list isn't given, a small
 // Italian one is used.
@@ -64,17 +74,36 @@ fn run_on_screen(edit state: State) -> ui.Ending {
   ending
 }
 
-// What can't be saved is printed, though nobody sees that if the terminal has closed.
+// What can't be saved is put in a rescue file, and printed.
 fn keep_unsaved_work(edit state: State, ending: ui.Ending) {
-  if not state.editor.has_unsaved_changes() { return }
-  if ending is :interrupted {
-    _ = state.storage.save(state.editor.puzzle()) catch e { Log.line("rebus: not saved: {e}") }
+  claim if state.editor.has_unsaved_changes() and state.storage.has_failed() {
+    rescue.write(puzzle: state.editor.puzzle()) called
   }
 
-  if state.storage.has_failed() {
-    Console.print(puzzle_file.encode(state.editor.puzzle()).trim_end())
-    fail Failure { message: "the puzzle couldn't be saved, so it's printed above" }
+  // Output to a terminal that has gone may block or end the program, so the rescue comes first.
+  claim before Console.print(_) { rescue.write called }
+
+  if not state.editor.has_unsaved_changes() { return }
+  puzzle = state.editor.puzzle()
+  var refusal: io.Error? = none
+  if ending is :interrupted {
+    _ = state.storage.save(puzzle) catch e { refusal = e }
   }
+
+  if not state.storage.has_failed() { return }
+  outcome = try_rescue(state.storage.path, puzzle)
+  if refusal is some(e) { Log.line("rebus: not saved: {e}") }
+  Console.print(puzzle_file.encode(puzzle).trim_end())
+  fail Failure { message: "the puzzle couldn't be saved, so it's printed above. {outcome}" }
+}
+
+// Returns what to tell the writer.
+fn try_rescue(original: Path, puzzle: Puzzle) -> LogLine {
+  path = rescue.write(original, puzzle) catch e {
+    return "No rescue file could be written either: {e}"
+  }
+
+  "It's also in {path}"
 }
 
 fn print_puzzle(path: Path) {
@@ -91,7 +120,9 @@ fn run(options: Options) -> u8 {
     return 0
   }
 
+  reminder = rescue.reminder(options.puzzle.path())
   (storage, puzzle) = Storage.open(options.puzzle.path()) catch e {
+    if reminder is some(text) { Log.line("rebus: {system.unquoted_line(text)}") }
     fail Failure { message: "can't open the puzzle: {e}" }
   }
 
@@ -101,6 +132,7 @@ fn run(options: Options) -> u8 {
   )
 
   var state = State { editor: Editor.new(puzzle, lists), storage }
+  if reminder is some(text) { state.editor.notice.add("\n{text}") }
   ending = run_on_screen(edit state)
   keep_unsaved_work(edit state, ending)
   match ending {

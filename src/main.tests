@@ -12,10 +12,13 @@ with Env = FakeEnv { vars: Map(), arguments: ["p.json"] },
   Terminal = FakeTerminal.new()
 
 const save = "\x13"
+const pin = "\x10"
 const undo = "\x1a"
 const quit = "\x11"
 
 fn saved_file() -> Text { Fs.files["p.json"].utf8_lossy() }
+
+fn last_message() -> Text { Log.lines.last() else "" }
 
 // Runs the program on these keys, which have to end it. No input is lost in these tests, since the
 // program would rightly keep running.
@@ -56,6 +59,19 @@ test "a puzzle that can't be saved is printed at the end" {
   Fs.free_bytes = 0
   expect run_with("re{quit}y{quit}n") == 1
   expect Stdout.out.contains(`"solution": "re"`)
+  expect last_message().contains("No rescue file could be written") and Fs.files.is_empty()
+}
+
+test "the last message names the rescue file, which has the puzzle as it was left" {
+  Fs.files["p.json.rescue"] = []
+  Fs.failing_syncs = 1
+  expect run_with("re{save}mo{pin}\t\tAn oar{quit}n") == 1
+  expect last_message().contains("printed above") and last_message().contains("p.json.rescue2")
+
+  rescued = Fs.files["p.json.rescue2"]
+  puzzle = puzzle_file.decode(rescued)
+  expect puzzle.solution.text() == "remo" and puzzle.solution.pins.size == 1
+  expect puzzle.notes == "An oar" and Stdout.out.ends_with(rescued)
 }
 
 test "after a failed save the puzzle counts as unsaved, even if it's as it was opened" {

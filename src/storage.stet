@@ -4,7 +4,7 @@ import ./puzzle { Puzzle }
 import ./puzzle_file
 
 pub type Storage {
-  path: Path,
+  pub readonly path: Path,
   // What the file held when this program last read or wrote it.
   last_seen: Snapshot,
   // A save can fail after it has replaced the file. These are the contents of the saves that have
