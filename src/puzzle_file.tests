@@ -27,6 +27,15 @@ test "word lengths that were edited by hand are counted again" {
   expect encode(decode(example.replace("(1'5)", "(9)"))) == example
 }
 
+test "a file that was saved with an apostrophe too many in its lengths still opens" {
+  puzzle = decode("""
+    \{"pictures": "unpodipace", "solution": "Un po' di pace", "word_lengths": "(2 2'2 4)",
+    "added_limit": 4}
+    """)
+
+  expect encode(puzzle).contains(`"word_lengths": "(2 2 2 4)"`)
+}
+
 test "a file that breaks the rules is refused" {
   expect decode(example.replace("L amo re", "L ami re")) fails Invalid.different_letters
   expect decode(example.replace("L amo re", "L amo re 2")) fails alphabet.Unsupported { char: '2' }

@@ -31,3 +31,17 @@ test "any apostrophe between two words is printed, once, and no other mark is" {
 
   expect Reading.parse(phrase).printed_lengths() == lengths
 }
+
+test "an apostrophe beside a space doesn't join two lengths" {
+  (phrase, lengths) = each(
+    ("Un po' di pace", "(2 2 2 4)"),
+    ("Aspetta un po'", "(7 2 2)"),
+    ("dice ‘amore’ piano", "(4 5 5)"),
+    ("di 'na rosa", "(2 2 4)"),
+    ("L' amore", "(1 5)"),
+    ("l'«amore»", "(1'5)"),
+    ("L’amore di papà", "(1'5 2 4)"),
+  )
+
+  expect Reading.parse(phrase).printed_lengths() == lengths
+}
