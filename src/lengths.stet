@@ -63,6 +63,8 @@ proof fn marks_add_no_word(chars: [Char], marks: [Mark]) {
   claim separators(chars + marks) == separators(chars)
   claim has_apostrophe_since_last_letter(chars + marks)
     == (has_apostrophe_since_last_letter(chars) or marks.any(mark => is_apostrophe(mark)))
+  claim has_space_since_last_letter(chars + marks)
+    == (has_space_since_last_letter(chars) or marks.has(' '))
 
   if marks.size > 0 { marks_add_no_word(chars, marks[..marks.size - 1]) }
 }
@@ -90,7 +92,7 @@ proof fn one_more_letter(letters: [Letter], gaps: [List<Mark>], at: Int) {
 // The word lengths as a puzzle magazine prints them, such as (1'5 2 4) for "L'amore di papà".
 pub fn Reading.printed_lengths(self) -> Text {
   // **Exact lengths.** The numbers are those that a solver would count in the written phrase, and
-  // two are joined by an apostrophe just where one stands between their words.
+  // two are joined by an apostrophe just where there's one and no space between their words.
   claim result == "(" + listed(counted_lengths(@chars()), separators(@chars())) + ")"
 
   words = @words()
@@ -119,7 +121,8 @@ spec fn separators(chars: [Char]) -> [u8] {
   last = chars.last() else return []
   front = chars[..chars.size - 1]
   if not is_letter(last) or ends_in_letter(front) { return separators(front) }
-  separators(front) + [if has_apostrophe_since_last_letter(front) { '\'' } else { ' ' }]
+  is_joined = has_apostrophe_since_last_letter(front) and not has_space_since_last_letter(front)
+  separators(front) + [if is_joined { '\'' } else { ' ' }]
 }
 
 spec fn has_apostrophe_since_last_letter(chars: [Char]) -> Bool {
@@ -128,6 +131,12 @@ spec fn has_apostrophe_since_last_letter(chars: [Char]) -> Bool {
   last is '\'' | '’' or has_apostrophe_since_last_letter(chars[..chars.size - 1])
 }
 
+spec fn has_space_since_last_letter(chars: [Char]) -> Bool {
+  last = chars.last() else return false
+  if is_letter(last) { return false }
+  last == ' ' or has_space_since_last_letter(chars[..chars.size - 1])
+}
+
 spec fn separator_for(gap: [Mark]) -> u8 {
-  if gap.any(mark => is_apostrophe(mark)) { '\'' } else { ' ' }
+  if gap.any(mark => is_apostrophe(mark)) and not gap.has(' ') { '\'' } else { ' ' }
 }

@@ -17,13 +17,14 @@ test "an apostrophe between words is printed with their lengths" {
   expect Reading.parse("'na rosa un po'").printed_lengths() == "(2 4 2 2)"
 }
 
-test "any apostrophe between two words is printed, once, and no other mark is" {
+test "an apostrophe that joins two words is printed, once, and no other mark is" {
   (phrase, lengths) = each(
-    ("l' amore", "(1'5)"),
-    ("un po' di re", "(2 2'2 2)"),
-    ("è 'na rosa", "(1'2 4)"),
+    ("l' amore", "(1 5)"),
+    ("un po' di re", "(2 2 2 2)"),
+    ("è 'na rosa", "(1 2 4)"),
     ("dell'«arte»", "(4'4)"),
-    ("po', 'na", "(2'2)"),
+    ("po', 'na", "(2 2)"),
+    ("po','na", "(2'2)"),
     ("c'è l'ho", "(1'1 1'2)"),
     ("l`amo‘re", "(1 3 2)"),
     ("''", "()"),

@@ -58,15 +58,14 @@ fn plain_words(phrase: Str) -> List<Text> {
   bare.lower_ascii().replace("'", " ").replace(",", " ").words().map(word => Text(word))
 }
 
+// An apostrophe joins words only within a run of characters that has no space.
 fn expected_lengths(phrase: Str) -> Text {
-  var lengths = ""
-  for piece in phrase.split('\'') {
-    numbers = plain_words(piece).map(word => "{word.size}").join(" ")
-    if not lengths.is_empty() and not numbers.is_empty() { lengths.add("'") }
-    lengths.add(numbers)
-  }
+  runs = phrase.words().map(run => {
+    pieces = run.split('\'').map(piece => plain_words(piece).map(word => "{word.size}").join(" "))
+    pieces.filter(numbers => not numbers.is_empty()).join("'")
+  })
 
-  "({lengths})"
+  "({runs.filter(numbers => not numbers.is_empty()).join(" ")})"
 }
 
 fn is_capital(letter: Char) -> Bool { letter is 'A'..='Z' | 'È' | 'É' }
