@@ -5,7 +5,6 @@
 - **Is the limit on added letters for the whole puzzle, or for each picture?** Taken as the whole puzzle. It starts at 4.
 - **Should the other reading be divided again at each key?** Taken as no. Its letters change at once, but its spaces move only when the writer uses a suggestion.
 - **How is an elision counted?** As two words with the apostrophe between them, so "L'amore" is (1'5). Any other punctuation is printed as a space.
-- **Should an apostrophe that isn't an elision be printed too?** Taken as yes if it's between two words, even beside a space. So "un po' di" is (2 2'2), and "un po'" is (2 2). Single quotes can't be told from apostrophes, so "dice ‘amore’ piano" is (4 5'5). The alternative is to print only one that touches a letter on both sides.
 - **May the program have leave to write anywhere?** Taken as no. package.stet can't say "beside the puzzle", so it allows files with `.rescue` in their names, in the working folder and up to 16 folders from the root. A puzzle that's deeper is rescued only if the editor is started in its folder, and otherwise there's a warning on opening. `may edit anything` would lift that limit.
 - **Should one division be offered in several spellings?** Taken as no. So with "un" listed before "un'", the suggestion is "un amica" (2 5), and never "un'amica" (2'5). And if the reading already has the word "citta", the list's "città" isn't offered.
 - **Should a new word keep the apostrophe that opened an old one?** Taken as yes, since it may be a quote. So "la 'na ve" is divided again as "la 'nave".
@@ -15,7 +14,7 @@
 1. My two readings always have the same letters in the same order, ignoring accents and punctuation.
 2. A suggestion never splits, joins or respells a word that I've pinned.
 3. A suggested picture reading never has more added letters than my limit.
-4. The word lengths that are shown, saved and printed are exactly those of my solution.
+4. The word lengths that are shown, saved and printed are exactly those of my solution, with an apostrophe only where one joins two words.
 5. Of the suggestions that strand equally few letters, the ones that share fewer breaks with my other reading come first.
 6. A saved puzzle opens as I left it, and saving never writes over somebody else's changes.
 7. Work that couldn't be saved is in a rescue file once the editor has ended, if one could be written, and it opens as I left it.
@@ -29,6 +28,9 @@ Typing
 - Changing a pinned word's letters from either reading, or splitting it, unpins it and says so.
 - A pinned word keeps its apostrophe, as in l', po' or 'na, while the other reading is edited. A word that's erased from there takes its own apostrophes with it.
 - The writer may type more added letters than the limit, and is warned.
+
+Word lengths
+- Two lengths are joined by an apostrophe only if there's an apostrophe and no space between their words, as in "l'«amore»" (1'5). Otherwise a space is printed, as in "un po' di" (2 2 2).
 
 Word lists
 - A list's phrases are split into words. An entry with a character that can't be typed is left out, and counted at the start.

@@ -65,7 +65,7 @@ names in its last message and never removes. When you open rosario.json, it tell
 - No suggestion comes after a worse one, by stranded letters, then shared breaks, added letters and
   words. Those four are counted in the suggested reading itself, as are the totals for the screen.
 - The word lengths, such as `(1'5 2 4)`, are those of the solution as it's written, with an
-  apostrophe just where one stands between two words.
+  apostrophe just where there's one and no space between two words.
 - Only saving and rescuing write a file. Saving does so only by a library call that refuses if the
   file's contents aren't those that the editor expects. That call can miss another program's write
   in the instant between its check and its own write.

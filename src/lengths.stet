@@ -99,7 +99,9 @@ pub fn Reading.printed_lengths(self) -> Text {
   var text = "("
   for index, word in words {
     if index > 0 {
-      text.push(if @gaps[word.start].any(mark => is_apostrophe(mark)) { '\'' } else { ' ' })
+      gap = @gaps[word.start]
+      is_joined = gap.any(mark => is_apostrophe(mark)) and not gap.has(' ')
+      text.push(if is_joined { '\'' } else { ' ' })
     }
 
     text.add_int(word.end - word.start)
