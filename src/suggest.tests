@@ -73,3 +73,43 @@ test "pinned added letters count toward the limit, wherever they are" {
 test "an empty puzzle has no suggestions" {
   expect suggested(Puzzle.new(), each(Side.all)).is_empty()
 }
+
+fn suggested_from(list: Str, puzzle: Puzzle) -> List<Text> {
+  suggestions(puzzle, :solution, WordLists.new([list], ["cane"]), 50).map(found => found.text())
+}
+
+// Both readings have these letters, and the picture reading has no breaks.
+fn with_solution(solution: Str) -> Puzzle {
+  puzzle_of(Reading.parse(solution).plain_letters().utf8_lossy(), solution)
+}
+
+fn with_first_word_pinned(solution: Str) -> Puzzle {
+  var puzzle = with_solution(solution)
+  puzzle.toggle_pin(:solution, puzzle.solution.words()[0])
+  puzzle
+}
+
+test "a word that's listed with and without an apostrophe is offered both ways" {
+  list = "un un' Un' ùn amica po po' di"
+  (solution, expected) = each(
+    ("unamica", "un amica | un'amica"),
+    ("podi", "po di | po' di"),
+    ("dipo", "di po | di po'"),
+    ("UN amica", "UN amica | UN'amica"),
+    ("Un’amica", "Un’amica | Un amica"),
+    ("po di", "po di | po' di"),
+    ("po'di", "po'di | po di"),
+  )
+
+  expect suggested_from(list, with_solution(solution)).join(" | ") == expected
+}
+
+test "an apostrophe isn't offered where it can't stand, or for a pinned word" {
+  expect suggested_from("un un' amica", with_solution("uncane")) == ["un cane"]
+  expect suggested_from("un un' amica", with_first_word_pinned("un amica")) == ["un amica"]
+}
+
+test "a word that stays keeps any other punctuation, and is left alone if it's listed one way" {
+  solution = each("un, amica", "un  amica", "un' amica", "un'«amica»", "di po ", "l amica", "di'po")
+  expect suggested_from("un un' amica po po' di l'", with_solution(solution)) == [solution]
+}

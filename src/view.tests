@@ -3,6 +3,7 @@ import ./desk {
   Desk, backspace, delete, down, end, home, left, page_down, page_up, pin, redo, right, shift_tab,
   undo,
 }
+import ./lexicon { WordLists }
 
 fn screen_after(keys: Str) -> Text {
   var desk = Desk.new()
@@ -86,6 +87,18 @@ test "the suggestion that's in use is ticked, and stays selected" {
   var desk = Desk.new()
   chosen = ui.highlighted_text(desk.press("Rosario romano{down}\r"))
   expect Text(chosen.words().list().join(" ")) == "✓ rosa rio RO mano 0 1 2"
+}
+
+test "un amica and un'amica are both offered, before and after one is used" {
+  var desk = Desk.new()
+  desk.editor = Editor.new(Puzzle.new(), WordLists.new(["un un' amica"], ["cane"]))
+  before = desk.press("unamica\t").text()
+  expect before.contains("un amica") and before.contains("un'amica")
+
+  after = desk.press("{down}\r").text()
+  expect after.contains("Rebus (2'5)") and after.contains("un amica")
+  expect after.count("✓") == 1
+    and after.lines().any(line => line.contains("✓") and line.contains("un'amica"))
 }
 
 test "the suggestions follow the limit and the pins" {
