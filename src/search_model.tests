@@ -105,8 +105,8 @@ fn Entry.is_elided(self) -> Bool { @has_apostrophe and not bare(@spelling()).end
 type Model {
   puzzle: Puzzle,
   side: Side,
-  // For each span that makes a word, the first entry that can stand there.
-  listed: Map<Span, Entry>,
+  // For each span that makes a word, the entries that can stand there, in order.
+  listed: Map<Span, List<Entry>>,
 }
 
 fn Model.new(puzzle: Puzzle, side: Side, entries: [Entry]) -> Model {
@@ -116,13 +116,13 @@ fn Model.new(puzzle: Puzzle, side: Side, entries: [Entry]) -> Model {
   }
 
   letters = bare(text_of(puzzle.solution.letters))
-  var listed = Map<Span, Entry>()
+  var listed = Map<Span, List<Entry>>()
   for entry in usable {
     word = bare(entry.spelling())
     for start in 0..letters.size {
       rest = letters[start..].strip_prefix(word) else continue
       if entry.is_elided() and not rest.starts_with("a") and not rest.starts_with("h") { continue }
-      _ = listed.get_or_insert(Span { start, end: start + word.size }, entry)
+      listed.get_or_insert(Span { start, end: start + word.size }, []).push(entry)
     }
   }
 
@@ -138,20 +138,41 @@ fn Model.stays(self, span: Span) -> Bool {
     and @current().gaps[span.start + 1..span.end].all(gap => gap.is_empty())
 }
 
-// Returns a word of a suggestion, with the marks that follow it.
-fn Model.written(self, span: Span, is_added: Bool) -> Text {
-  var word = text_of(@current().letters[span.start..span.end])
+// Returns each way to write a word of a suggestion, with the marks that follow it.
+fn Model.written(self, span: Span, is_added: Bool) -> List<Text> {
+  own = text_of(@current().letters[span.start..span.end])
   marks = text_of(@current().gaps[span.end])
-  if @current().pins.has(span) { return word + marks }
+  if @current().pins.has(span) { return [own + marks] }
 
-  entry = @listed.get(span)
-  if not @stays(span) { word = entry.map(found => found.spelling()) else bare(word) }
-  if @side is :picture {
-    word = if is_added { upper(word) } else { lower(word) }
+  entries = copy @listed.get(span) else []
+  choices = [false, true].filter_map(has_apostrophe => {
+    entries.first_where(entry => entry.has_apostrophe == has_apostrophe)
+  })
+
+  is_last = span.end == @current().letters.size
+  if @stays(span) {
+    word = @cased(own, is_added)
+    if choices.size < 2 or is_last { return [word + marks] }
+    return match marks {
+      " " => [word + " ", word + if choices[1].is_elided() { "'" } else { "' " }]
+      "'" | "’" => [word + " ", word + marks]
+      else => [word + marks]
+    }
   }
 
-  if @stays(span) { return word + marks }
+  if choices.is_empty() {
+    return [@cased(bare(own), is_added) + new_gap(marks, none, is_last)]
+  }
 
+  choices.map(entry => @cased(entry.spelling(), is_added) + new_gap(marks, entry, is_last))
+}
+
+fn Model.cased(self, word: Str, is_added: Bool) -> Text {
+  if @side is :solution { word } else if is_added { upper(word) } else { lower(word) }
+}
+
+// Returns what these marks become after a new word, which may be a listed one.
+fn new_gap(marks: Str, entry: Entry?, is_last: Bool) -> Text {
   gap = Gap.all.first_where(gap => gap.marks == marks) else panic("it's in the table")
   after = match entry {
     some(found) if found.is_elided() => gap.elided
@@ -160,12 +181,11 @@ fn Model.written(self, span: Span, is_added: Bool) -> Text {
   }
 
   // No space is added at the end of the phrase.
-  word
-    + if span.end == @current().letters.size and not marks.has(' ') { after.trim() } else { after }
+  if is_last and not marks.has(' ') { after.trim() } else { after }
 }
 
-// Returns the score and the text of the division into these spans, if it's allowed.
-fn Model.division(self, spans: [Span]) -> (Score, Text)? {
+// Returns the score and the texts of the division into these spans, if it's allowed.
+fn Model.division(self, spans: [Span]) -> (Score, List<Text>)? {
   if not @current().pins.all(pin => spans.has(pin)) { return none }
 
   var score = Score { words: spans.size }
@@ -198,8 +218,13 @@ fn Model.division(self, spans: [Span]) -> (Score, Text)? {
     }
   }
 
-  words = spans.map(span => @written(span, added.has(span)))
-  (score, text_of(@current().gaps[0]) + words.join(""))
+  var texts: List<Text> = [text_of(@current().gaps[0])]
+  for span in spans {
+    ways = @written(span, added.has(span))
+    texts = texts.flat_map(text => ways.map(way => text + way))
+  }
+
+  (score, texts)
 }
 
 fn Model.divisions(self) -> List<(Score, Text)> {
@@ -213,19 +238,14 @@ fn Model.divisions(self) -> List<(Score, Text)> {
       start = end
     }
 
-    if @division(spans) is some(found) { allowed.push(found) }
+    (score, texts) = @division(spans) else continue
+    for text in texts { allowed.push((score, text)) }
   }
 
   allowed
 }
 
-test "the suggestions are the best of all divisions, in order" (
-  cells: Cells,
-  first_gap: Gap,
-  limit: Limit,
-  entries: List<Entry>,
-) {
-  puzzle = puzzle_from(cells, first_gap, limit)
+fn check_against_model(puzzle: Puzzle, entries: [Entry]) {
   lists = WordLists.new(
     entries.filter(entry => not entry.is_picture).map(entry => entry.line()),
     entries.filter(entry => entry.is_picture).map(entry => entry.line()),
@@ -243,6 +263,39 @@ test "the suggestions are the best of all divisions, in order" (
       }
 
       expect found.map(one => one.0) == allowed.map(one => one.0).sorted().first_items(count)
+    }
+  }
+}
+
+test "the suggestions are the best of all divisions, in order" (
+  cells: Cells,
+  first_gap: Gap,
+  limit: Limit,
+  entries: List<Entry>,
+) {
+  check_against_model(puzzle_from(cells, first_gap, limit), entries)
+}
+
+// Generated lists seldom have several spellings of one word.
+test "a word is suggested rightly from any three of its spellings, before any gap" {
+  // With an apostrophe, ba is truncated and ab is elided.
+  letters: [u8; 2] = each([1, 0], [0, 1])
+  spellings = List.filled_by(4, kind => Entry {
+    glyphs: [
+      Glyph { letter: letters[0], has_accent: kind == 3, is_capital: kind == 1 },
+      Glyph { letter: letters[1], has_accent: kind == 1, is_capital: false },
+    ],
+    has_apostrophe: kind >= 2,
+    is_picture: true,
+  })
+
+  word = spellings[0].spelling()
+  own = each(word, upper(word), spellings[1].spelling(), "{word[..1]} {word[1..]}")
+  reading = Reading.parse(own + each(Gap.all).marks + each("", "a", "b"))
+  puzzle = Puzzle.of(reading, reading, 1) else panic("they're the same")
+  for one in spellings {
+    for two in spellings {
+      for three in spellings { check_against_model(puzzle, [one, two, three]) }
     }
   }
 }
