@@ -6,7 +6,6 @@
 - **Should the other reading be divided again at each key?** Taken as no. Its letters change at once, but its spaces move only when the writer uses a suggestion.
 - **How is an elision counted?** As two words with the apostrophe between them, so "L'amore" is (1'5). Any other punctuation is printed as a space.
 - **May the program have leave to write anywhere?** Taken as no. package.stet can't say "beside the puzzle", so it allows files with `.rescue` in their names, in the working folder and up to 16 folders from the root. A puzzle that's deeper is rescued only if the editor is started in its folder, and otherwise there's a warning on opening. `may edit anything` would lift that limit.
-- **Should one division be offered in several spellings?** Taken as no. So with "un" listed before "un'", the suggestion is "un amica" (2 5), and never "un'amica" (2'5). And if the reading already has the word "citta", the list's "città" isn't offered.
 - **Should a new word keep the apostrophe that opened an old one?** Taken as yes, since it may be a quote. So "la 'na ve" is divided again as "la 'nave".
 - **Should the search choose which letters to add?** Taken as no: they're added from left to right, and never hide a listed word. So with a limit of 4, "X re [zzzz]" is offered and "[x] re ZZZZ" isn't, though it strands fewer. Nor is "TRE" offered for "T re", though it may share fewer breaks.
 
@@ -35,7 +34,8 @@ Word lengths
 Word lists
 - A list's phrases are split into words. An entry with a character that can't be typed is left out, and counted at the start.
 - A picture's name may be used in the solution too.
-- If words differ only in accents, case or a final apostrophe, the first that's listed and can stand there is suggested. An opening apostrophe, as in 'na, isn't read.
+- If words differ only in accents or case, the first that's listed and can stand there is suggested. An opening apostrophe, as in 'na, isn't read.
+- A word that's listed both with and without a final apostrophe is offered both ways wherever both can stand, as separate suggestions that rank equally, such as "un amica" and "un'amica". Each counts toward the 50.
 - A word that ends in a consonant and an apostrophe, such as l', is used only before a vowel or an h.
 
 Suggestions
@@ -44,6 +44,7 @@ Suggestions
 - From left to right, each such group is added if the limit has room for all of it, and otherwise stranded.
 - Pinned added letters count toward the limit. If they alone are over it, no picture reading is suggested.
 - A word that a suggestion doesn't move keeps its accents and punctuation. Punctuation at a break that's removed is dropped.
+- If such a word is unpinned and listed both ways, and just one space or just one apostrophe parts it from the next word, it's offered the other way too, after the writer's own. So "po di" offers "po' di", but "po' di" doesn't offer "po di".
 - The marks that open a word, as in 'na or «re, are those after the last space before it. If there's no space, they're all but the first.
 
 Saving

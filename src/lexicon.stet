@@ -74,8 +74,22 @@ pub fn Lexicon.find(self, letters: [u8], span: Span) -> read Word? {
   }
 
   words = try @spellings.get(letters[span.start..span.end])
-  can_elide = letters.get(span.end) is some(next) and (is_vowel(next) or next == 'h')
-  words.first_where(word => can_elide or word.ending is not :elided)
+  words.first_where(word => word.can_precede(letters.get(span.end)))
+}
+
+// Returns the first listed word that can stand there and ends another way, as un' does for un.
+pub fn Lexicon.find_other(self, letters: [u8], span: Span, ending: Ending) -> read Word? {
+  require span.start <= span.end <= letters.size
+  claim if result is some(word) {
+    word.letters.map(letter => plain(letter)) == letters[span.start..span.end]
+  }
+
+  words = try @spellings.get(letters[span.start..span.end])
+  words.first_where(word => word.ending != ending and word.can_precede(letters.get(span.end)))
+}
+
+fn Word.can_precede(self, next: u8?) -> Bool {
+  @ending is not :elided or (next is some(letter) and (is_vowel(letter) or letter == 'h'))
 }
 
 // What each reading is made from.

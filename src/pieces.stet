@@ -1,10 +1,11 @@
 // The pieces that a division can be made of, at each position in a reading's letters.
-import ./alphabet { plain }
-import ./lexicon { Lexicon, Word }
-import ./reading { Reading, Span }
+import ./alphabet { is_apostrophe, plain }
+import ./lexicon { Ending, Lexicon, Word }
+import ./reading { Reading, Span, is_word }
 
 pub type Kind =
   | pinned
+  | kept  // a listed word that the reading already has, with the marks that follow it
   | listed(Word)
   | leftover  // letters between words, which will be either added or stranded
 
@@ -16,7 +17,7 @@ pub spec fn fits(piece: Piece, start: Int, reading: Reading) -> Bool {
   if not (0 <= start < piece.end <= reading.letters.size) { return false }
   match piece.kind {
     :pinned => true
-    :leftover => reading.is_unpinned(start, piece.end)
+    :kept | :leftover => reading.is_unpinned(start, piece.end)
     :listed(word) => reading.is_unpinned(start, piece.end)
       and word.letters.map(letter => plain(letter)) == reading.plain_letters()[start..piece.end]
   }
@@ -26,7 +27,7 @@ pub spec fn fits(piece: Piece, start: Int, reading: Reading) -> Bool {
 pub spec fn is_of_its_kind(piece: Piece, start: Int, reading: Reading, lexicon: Lexicon) -> Bool {
   match piece.kind {
     :pinned => any pin in reading.pins { pin.start == start and pin.end == piece.end }
-    :listed(_) => lexicon.knows(reading.plain_letters(), start, piece.end)
+    :kept | :listed(_) => lexicon.knows(reading.plain_letters(), start, piece.end)
     :leftover => not lexicon.knows(reading.plain_letters(), start, piece.end)
   }
 }
@@ -96,9 +97,33 @@ fn words_at(start: Size, reading: Reading, letters: [u8], lexicon: Lexicon) -> L
 
   var pieces = List<Piece>()
   for end in start + 1..=min(reading.next_pinned(start), start + lexicon.longest) {
-    if lexicon.find(letters, Span { start, end }) is some(word) {
-      pieces.push(Piece { end, kind: :listed(word) })
-    }
+    pieces.append(spellings_of(Span { start, end }, reading, letters, lexicon))
+  }
+
+  pieces
+}
+
+// Returns a piece for each way that these letters are offered as a listed word: with a final
+// apostrophe, without one, or both. The writer's own way comes first.
+fn spellings_of(span: Span, reading: Reading, letters: [u8], lexicon: Lexicon) -> List<Piece> {
+  Span { start, end } = span
+  first = lexicon.find(letters, span) else return []
+  other = lexicon.find_other(letters, span, first.ending)
+  if not is_word(reading.gaps, span) {
+    var pieces: List<Piece> = [Piece { end, kind: :listed(first) }]
+    if other is some(word) { pieces.push(Piece { end, kind: :listed(word) }) }
+    return pieces
+  }
+
+  // A word that doesn't move can only trade a lone space for an apostrophe, or the reverse.
+  var pieces: List<Piece> = [Piece { end, kind: :kept }]
+  if other is some(second)
+      and reading.has_break(end)
+      and reading.gaps[end] is [mark]
+      and (mark == ' ' or is_apostrophe(mark)) {
+    with_apostrophe = if first.ending is :whole { second.ending } else { first.ending }
+    ending: Ending = if mark == ' ' { with_apostrophe } else { :whole }
+    pieces.push(Piece { end, kind: :listed(Word { letters: reading.letters[start..end], ending }) })
   }
 
   pieces

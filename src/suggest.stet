@@ -136,10 +136,10 @@ fn spell(piece: Piece, start: Size, base: Reading, side: Side, is_added: Bool) -
   claim side is :solution or capitals(result) == if is_added { result.size } else { 0 }
 
   current = base.letters[start..piece.end]
-  word = if is_word(base.gaps, Span { start, end: piece.end }) {
-    copy current
-  } else if piece.kind is :listed(listed) {
+  word = if piece.kind is :listed(listed) {
     copy listed.letters
+  } else if is_word(base.gaps, Span { start, end: piece.end }) {
+    copy current
   } else {
     current.map(letter => alphabet.bare_small(letter))
   }
@@ -155,7 +155,9 @@ fn gap_after(piece: Piece, start: Size, base: Reading) -> List<Mark> {
   claim keeps_opening(result, base.gaps[piece.end])
 
   current = base.gaps[piece.end]
-  if is_word(base.gaps, Span { start, end: piece.end }) { return current }
+  if piece.kind is not :listed(_) and is_word(base.gaps, Span { start, end: piece.end }) {
+    return current
+  }
 
   // The marks from here on open the next word, as in 'na, and stay with it.
   opening = min((current.find_last(' ') else 0) + 1, current.size)
