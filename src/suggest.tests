@@ -113,3 +113,17 @@ test "a word that stays keeps any other punctuation, and is left alone if it's l
   solution = each("un, amica", "un  amica", "un' amica", "un'«amica»", "di po ", "l amica", "di'po")
   expect suggested_from("un un' amica po po' di l'", with_solution(solution)) == [solution]
 }
+
+test "a word that stays is given its accent, if it's listed only with one" {
+  list = "però pero città papa"
+  expect suggested_from(list, with_solution("Citta, pero papà"))[0] == "Città, pero papà"
+  expect suggested_from(list, with_first_word_pinned("Citta, pero papà"))[0] == "Citta, pero papà"
+  expect suggested(puzzle_of("CIT tà", "citta"), :solution)[0] == "città"
+  expect suggested(puzzle_of("caffe", "caffe"), :picture)[0] == "caffè"
+}
+
+test "a supplied accent leaves the writer's capitals, and never replaces one of hers" {
+  (solution, expected) =
+    each(("«CITTA»", "«CITTÀ»"), ("perche", "perché"), ("perchè", "perchè"), ("cìtta", "cìtta"))
+  expect suggested_from("città Perché perchè", with_solution(solution)) == [expected]
+}
