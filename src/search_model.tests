@@ -35,6 +35,16 @@ fn lower(text: Str) -> Text { in_form(text, [0, 1, 0, 1]) }
 
 fn upper(text: Str) -> Text { in_form(text, [2, 3, 2, 3]) }
 
+fn with_capitals_of(own: Str, spelling: Str) -> Text {
+  var word = ""
+  for at, char in own.char_list() {
+    letter = "{spelling.char_list()[at]}"
+    word.add(if upper("{char}") == "{char}" { upper(letter) } else { lower(letter) })
+  }
+
+  word
+}
+
 // What a gap has, and what it becomes after a new word of each kind.
 table Gap    | marks: Str | whole: Str | elided: Str | truncated: Str {
   empty      | ""         | " "        | "'"         | "' "
@@ -107,6 +117,8 @@ type Model {
   side: Side,
   // For each span that makes a word, the entries that can stand there, in order.
   listed: Map<Span, List<Entry>>,
+  // The words that are listed with no accent, in small letters.
+  unaccented: List<Text>,
 }
 
 fn Model.new(puzzle: Puzzle, side: Side, entries: [Entry]) -> Model {
@@ -126,7 +138,8 @@ fn Model.new(puzzle: Puzzle, side: Side, entries: [Entry]) -> Model {
     }
   }
 
-  Model { puzzle, side, listed }
+  unaccented = usable.map(entry => lower(entry.spelling())).filter(word => word == bare(word))
+  Model { puzzle, side, listed, unaccented }
 }
 
 fn Model.current(self) -> read Reading { @puzzle.reading(@side) }
@@ -151,7 +164,15 @@ fn Model.written(self, span: Span, is_added: Bool) -> List<Text> {
 
   is_last = span.end == @current().letters.size
   if @stays(span) {
-    word = @cased(own, is_added)
+    needs_accent = lower(own) == bare(own) and not @unaccented.has(bare(own))
+    word = @cased(
+      if needs_accent and entries.first() is some(entry) {
+        with_capitals_of(own, entry.spelling())
+      } else {
+        own
+      },
+      is_added,
+    )
     if choices.size < 2 or is_last { return [word + marks] }
     return match marks {
       " " => [word + " ", word + if choices[1].is_elided() { "'" } else { "' " }]
