@@ -43,8 +43,9 @@ Suggestions
 - The letters left between two words never contain a whole listed word. To have RE as added letters when "re" is a picture, type it and pin it.
 - From left to right, each such group is added if the limit has room for all of it, and otherwise stranded.
 - Pinned added letters count toward the limit. If they alone are over it, no picture reading is suggested.
-- A word that a suggestion doesn't move keeps its accents and punctuation. Punctuation at a break that's removed is dropped.
+- A word that a suggestion doesn't move keeps the accents and punctuation that it has. Punctuation at a break that's removed is dropped.
 - If such a word is unpinned and listed both ways, and just one space or just one apostrophe parts it from the next word, it's offered the other way too, after the writer's own. So "po di" offers "po' di", but "po' di" doesn't offer "po di".
+- If such a word is unpinned, has no accent and is listed only with one, it takes the accents of the first listed spelling that can stand there, and keeps its capitals. Any spelling with no accent in that reading's lists prevents this, even one with a final apostrophe.
 - The marks that open a word, as in 'na or «re, are those after the last space before it. If there's no space, they're all but the first.
 
 Saving

@@ -38,6 +38,8 @@ pub fn is_letter(char: Char) -> Bool { base(char).is_letter() }
 
 pub fn is_capital(char: Char) -> Bool { base(char) is 'A'..='Z' }
 
+pub fn has_accent(letter: Letter) -> Bool { Char(base(letter)) != letter }
+
 pub fn is_apostrophe(char: Char) -> Bool { char is '\'' | '’' }
 
 // What the two readings have to agree on: the letter in lower case, with no accent.
@@ -69,6 +71,10 @@ pub fn capital(letter: Letter) -> Letter {
 
   upper = unicode.upper_char(letter)
   if plain(upper) == plain(letter) and is_capital(upper) { upper } else { bare_capital(letter) }
+}
+
+pub fn in_case_of(letter: Letter, model: Letter) -> Letter {
+  if is_capital(model) { capital(letter) } else { small(letter) }
 }
 
 // Returns none for a character that's neither a letter, a space nor punctuation.

@@ -38,6 +38,7 @@ test "an accented letter has its plain letter, its small letter and its capital"
       upper = capitals.char_list()[index]
       expect Char(plain(lower)) == bare and Char(plain(upper)) == bare
       expect is_capital(upper) and not is_capital(lower)
+      expect has_accent(lower) == (index > 0) and has_accent(upper) == (index > 0)
       expect small(upper) == lower and capital(lower) == upper
     }
   }

@@ -1,5 +1,5 @@
 // The writer's word lists, indexed by plain letters.
-import ./alphabet { Letter, is_apostrophe, plain }
+import ./alphabet { Letter, has_accent, is_apostrophe, plain }
 import ./puzzle { Side }
 import ./reading { Reading, Span }
 
@@ -86,6 +86,12 @@ pub fn Lexicon.find_other(self, letters: [u8], span: Span, ending: Ending) -> re
 
   words = try @spellings.get(letters[span.start..span.end])
   words.first_where(word => word.ending != ending and word.can_precede(letters.get(span.end)))
+}
+
+// Whether these plain letters are listed with no accent, wherever that word can stand.
+pub fn Lexicon.has_unaccented(self, letters: [u8]) -> Bool {
+  words = @spellings.get(letters) else return false
+  words.any(word => not word.letters.any(letter => has_accent(letter)))
 }
 
 fn Word.can_precede(self, next: u8?) -> Bool {

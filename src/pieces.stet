@@ -1,11 +1,11 @@
 // The pieces that a division can be made of, at each position in a reading's letters.
-import ./alphabet { is_apostrophe, plain }
+import ./alphabet { Letter, has_accent, in_case_of, is_apostrophe, plain }
 import ./lexicon { Ending, Lexicon, Word }
 import ./reading { Reading, Span, is_word }
 
 pub type Kind =
   | pinned
-  | kept  // a listed word that the reading already has, with the marks that follow it
+  | kept(List<Letter>)  // a listed word that doesn't move, and keeps the marks that follow it
   | listed(Word)
   | leftover  // letters between words, which will be either added or stranded
 
@@ -17,9 +17,9 @@ pub spec fn fits(piece: Piece, start: Int, reading: Reading) -> Bool {
   if not (0 <= start < piece.end <= reading.letters.size) { return false }
   match piece.kind {
     :pinned => true
-    :kept | :leftover => reading.is_unpinned(start, piece.end)
-    :listed(word) => reading.is_unpinned(start, piece.end)
-      and word.letters.map(letter => plain(letter)) == reading.plain_letters()[start..piece.end]
+    :leftover => reading.is_unpinned(start, piece.end)
+    :kept(letters) | :listed(Word { letters, .. }) => reading.is_unpinned(start, piece.end)
+      and letters.map(letter => plain(letter)) == reading.plain_letters()[start..piece.end]
   }
 }
 
@@ -27,7 +27,7 @@ pub spec fn fits(piece: Piece, start: Int, reading: Reading) -> Bool {
 pub spec fn is_of_its_kind(piece: Piece, start: Int, reading: Reading, lexicon: Lexicon) -> Bool {
   match piece.kind {
     :pinned => any pin in reading.pins { pin.start == start and pin.end == piece.end }
-    :kept | :listed(_) => lexicon.knows(reading.plain_letters(), start, piece.end)
+    :kept(_) | :listed(_) => lexicon.knows(reading.plain_letters(), start, piece.end)
     :leftover => not lexicon.knows(reading.plain_letters(), start, piece.end)
   }
 }
@@ -115,15 +115,21 @@ fn spellings_of(span: Span, reading: Reading, letters: [u8], lexicon: Lexicon) -
     return pieces
   }
 
-  // A word that doesn't move can only trade a lone space for an apostrophe, or the reverse.
-  var pieces: List<Piece> = [Piece { end, kind: :kept }]
+  // A word that doesn't move keeps the writer's spelling, unless that lacks an accent.
+  var own = copy reading.letters[start..end]
+  if not own.any(letter => has_accent(letter)) and not lexicon.has_unaccented(letters[start..end]) {
+    own = List.filled_by(own.size, at => in_case_of(first.letters[at], own[at]))
+  }
+
+  // It can trade a lone space for an apostrophe, or the reverse.
+  var pieces: List<Piece> = [Piece { end, kind: :kept(own) }]
   if other is some(second)
       and reading.has_break(end)
       and reading.gaps[end] is [mark]
       and (mark == ' ' or is_apostrophe(mark)) {
     with_apostrophe = if first.ending is :whole { second.ending } else { first.ending }
     ending: Ending = if mark == ' ' { with_apostrophe } else { :whole }
-    pieces.push(Piece { end, kind: :listed(Word { letters: reading.letters[start..end], ending }) })
+    pieces.push(Piece { end, kind: :listed(Word { letters: own, ending }) })
   }
 
   pieces

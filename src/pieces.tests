@@ -8,7 +8,7 @@ fn pieces_in(reading: Reading, words: Str) -> Text {
       letters = reading.spelling(Span { start, end: piece.end })
       found.push(match piece.kind {
         :pinned => "*{letters}"
-        :kept | :listed(_) => letters
+        :kept(_) | :listed(_) => letters
         :leftover => "[{letters}]"
       })
     }

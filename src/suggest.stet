@@ -128,7 +128,7 @@ fn follow(
   divided
 }
 
-// A word that the writer already has keeps her spelling.
+// Leftover letters that the writer already has as a word keep her spelling.
 fn spell(piece: Piece, start: Size, base: Reading, side: Side, is_added: Bool) -> List<Letter> {
   proved require fits(piece, start, base)
   claim result.map(letter => plain(letter)) == base.plain_letters()[start..piece.end]
@@ -136,12 +136,11 @@ fn spell(piece: Piece, start: Size, base: Reading, side: Side, is_added: Bool) -
   claim side is :solution or capitals(result) == if is_added { result.size } else { 0 }
 
   current = base.letters[start..piece.end]
-  word = if piece.kind is :listed(listed) {
-    copy listed.letters
-  } else if is_word(base.gaps, Span { start, end: piece.end }) {
-    copy current
-  } else {
-    current.map(letter => alphabet.bare_small(letter))
+  word = match piece.kind {
+    :kept(letters) => copy letters
+    :listed(listed) => copy listed.letters
+    _ if is_word(base.gaps, Span { start, end: piece.end }) => copy current
+    else => current.map(letter => alphabet.bare_small(letter))
   }
 
   if is_added { return word.map(letter => alphabet.capital(letter)) }
