@@ -1,13 +1,7 @@
 # Notes
 
 ## Open questions
-- **What's a stranded letter?** Taken as one that's in no listed or pinned word, and isn't an added letter. Suggestions may have some, to show where a word is missing, and those come last.
-- **Is the limit on added letters for the whole puzzle, or for each picture?** Taken as the whole puzzle. It starts at 4.
-- **Should the other reading be divided again at each key?** Taken as no. Its letters change at once, but its spaces move only when the writer uses a suggestion.
-- **How is an elision counted?** As two words with the apostrophe between them, so "L'amore" is (1'5). Any other punctuation is printed as a space.
 - **May the program have leave to write anywhere?** Taken as no. package.stet can't say "beside the puzzle", so it allows files with `.rescue` in their names, in the working folder and up to 16 folders from the root. A puzzle that's deeper is rescued only if the editor is started in its folder, and otherwise there's a warning on opening. `may edit anything` would lift that limit.
-- **Should a new word keep the apostrophe that opened an old one?** Taken as yes, since it may be a quote. So "la 'na ve" is divided again as "la 'nave".
-- **Should the search choose which letters to add?** Taken as no: they're added from left to right, and never hide a listed word. So with a limit of 4, "X re [zzzz]" is offered and "[x] re ZZZZ" isn't, though it strands fewer. Nor is "TRE" offered for "T re", though it may share fewer breaks.
 
 ## Rules that must always hold
 1. My two readings always have the same letters in the same order, ignoring accents and punctuation.
@@ -22,13 +16,14 @@
 ## Other rules
 Typing
 - The letters are A to Z, with any accent. Digits and other letters, such as ß, are refused, and so is a whole paste that has one. The drawing notes take anything.
-- A letter reaches the other reading small and without its accent, and joins the word before it.
+- A letter reaches the other reading at once, small and without its accent, and joins the word before it. That reading's spaces move only when the writer uses a suggestion.
 - Added letters and pinned words are always kept apart from their neighbors, by a space if nothing else.
 - Changing a pinned word's letters from either reading, or splitting it, unpins it and says so.
 - A pinned word keeps its apostrophe, as in l', po' or 'na, while the other reading is edited. A word that's erased from there takes its own apostrophes with it.
-- The writer may type more added letters than the limit, and is warned.
+- There's one limit on added letters for the whole puzzle, and it starts at 4. The writer may type more, and is warned.
 
 Word lengths
+- An elision counts as two words, so "L'amore" is (1'5).
 - Two lengths are joined by an apostrophe only if there's an apostrophe and no space between their words, as in "l'«amore»" (1'5). Otherwise a space is printed, as in "un po' di" (2 2 2).
 
 Word lists
@@ -40,13 +35,14 @@ Word lists
 
 Suggestions
 - The best 50 are listed, and the one that's in use is ticked.
+- A stranded letter is one that's in no listed or pinned word, and isn't an added letter. Suggestions may have some, to show where a word is missing, and those come last.
 - The letters left between two words never contain a whole listed word. To have RE as added letters when "re" is a picture, type it and pin it.
-- From left to right, each such group is added if the limit has room for all of it, and otherwise stranded.
+- From left to right, each such group is added if the limit has room for all of it, and otherwise stranded. The search doesn't choose which to add.
 - Pinned added letters count toward the limit. If they alone are over it, no picture reading is suggested.
 - A word that a suggestion doesn't move keeps the accents and punctuation that it has. Punctuation at a break that's removed is dropped.
 - If such a word is unpinned and listed both ways, and just one space or just one apostrophe parts it from the next word, it's offered the other way too, after the writer's own. So "po di" offers "po' di", but "po' di" doesn't offer "po di".
 - If such a word is unpinned, has no accent and is listed only with one, it takes the accents of the first listed spelling that can stand there, and keeps its capitals. Any spelling with no accent in that reading's lists prevents this, even one with a final apostrophe.
-- The marks that open a word, as in 'na or «re, are those after the last space before it. If there's no space, they're all but the first.
+- The marks that open a word, as in 'na or «re, are those after the last space before it. If there's no space, they're all but the first. They stay with a new word that starts there, since an apostrophe may be a quote.
 
 Saving
 - Ctrl-Q and Ctrl-C ask before leaving unsaved changes. If the terminal closes or a signal stops the program, they're saved if they can be.

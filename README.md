@@ -38,7 +38,9 @@ word, `═` a pinned one, `+` added letters, and `?` stranded letters, which mak
 `│` is a break that both readings share. In a suggestion, stranded letters are in `[brackets]`.
 
 Suggestions are ranked by fewest stranded letters, then fewest shared breaks, added letters and
-words. NOTES.md has the smaller rules.
+words. A word that's listed both with and without a final apostrophe is offered both ways, as in
+"un amica" and "un'amica", and one that's listed only with an accent is given it. NOTES.md has the
+smaller rules.
 
 If the editor ends with a puzzle that it failed to save, as when another program has changed or
 deleted the file, it writes the puzzle to `rosario.json.rescue`. If that name is taken, it uses the
@@ -52,6 +54,12 @@ names in its last message and never removes. When you open rosario.json, it tell
   then lost.
 - A puzzle that's more than 16 folders from the root is rescued only if you start the editor in its
   folder.
+- An opening apostrophe stays with a new word, since it may be a quote. So "la 'na ve" is divided
+  again as "la 'nave".
+- Added letters are chosen from left to right, and never hide a listed word, so a reading that would
+  rank higher can be missing. With a limit of 4, "X re [zzzz]" is offered and "[x] re ZZZZ" isn't,
+  though it strands fewer. Nor is "TRE" offered for "T re". To have such a reading, type it and pin
+  its added letters.
 
 ## What's proved
 - Both readings always have the same letters in the same order, ignoring accents, case and
