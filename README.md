@@ -38,9 +38,9 @@ word, `═` a pinned one, `+` added letters, and `?` stranded letters, which mak
 `│` is a break that both readings share. In a suggestion, stranded letters are in `[brackets]`.
 
 Suggestions are ranked by fewest stranded letters, then fewest shared breaks, added letters and
-words. A word that's listed both with and without a final apostrophe is offered both ways, as in
-"un amica" and "un'amica", and one that's listed only with an accent is given it. NOTES.md has the
-smaller rules.
+words. An unpinned word that's listed both with and without a final apostrophe is offered both ways,
+as in "un amica" and "un'amica", and one that's listed only with an accent is given it. NOTES.md has
+the smaller rules.
 
 If the editor ends with a puzzle that it failed to save, as when another program has changed or
 deleted the file, it writes the puzzle to `rosario.json.rescue`. If that name is taken, it uses the
@@ -97,8 +97,8 @@ names in its last message and never removes. When you open rosario.json, it tell
   faithfully.
 - That a saved puzzle opens as it was left, even after disk faults or a power cut, and that the
   editor expects the right contents, so that it doesn't write over another program's change.
-- That every way of ending after a failed save leads to a rescue, which name the file gets, and the
-  messages about it. test/rescue.py closes a real terminal.
+- That every way of ending after a failed save leads to a rescue, which name the file gets, that it
+  opens as it was left, and the messages about it. test/rescue.py closes a real terminal.
 
 ## What's checked as it runs
 The proofs are about calls that return. Indexes and sums are checked at run time, as are the
