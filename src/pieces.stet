@@ -61,11 +61,12 @@ pub fn pieces_of(reading: Reading, lexicon: Lexicon) -> List<List<Piece>> {
   words = List.filled_by(letters.size, start => words_at(start, reading, letters, lexicon))
   pieces = List.filled_by(letters.size, start => words[start] + leftovers_at(start, reading, words))
 
-  // A word can follow anything, and outside the pins a leftover starts wherever no word does.
+  // A word can follow anything.
   prove every at, listed in words {
     if listed.size > 0 { pieces[at][0] == listed[0] and can_go_on(pieces, at, true) }
   }
 
+  // Outside the pins, a leftover starts wherever no word does.
   prove every at in 0..letters.size {
     if reading.is_outside_pins(at) { pieces[at].size > 0 and can_go_on(pieces, at, false) }
   }
