@@ -74,7 +74,7 @@ test "work that couldn't be saved is under the first free name, and nothing else
         :type_a_letter => {
           model.solution.add("a")
           app.type_text("a")
-          expect becomes_true(5s, () => screen(app).contains(model.solution))
+          expect becomes_true(5s, () => screen(app).contains("Solution  {model.solution} "))
         }
         :save => {
           model.save()
