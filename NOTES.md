@@ -1,7 +1,7 @@
 # Notes
 
 ## Open questions
-- **May the program have leave to write anywhere?** Taken as no. package.stet can't say "beside the puzzle", so it allows files with `.rescue` in their names, in the working folder and up to 16 folders from the root. A puzzle that's deeper is rescued only if the editor is started in its folder, and otherwise there's a warning on opening. `may edit anything` would lift that limit.
+- **What is "straight after an elided word"?** Taken as: the reading ends in a consonant and one apostrophe, and nothing else. After "l' " or "l'«" the last word is still elided, so it takes no added letters, but any word may follow, after a space. So "l'«" goes on to "l'« amore", and she gets "l'«amore" by typing the a first.
 
 ## Rules that must always hold
 1. My two readings always have the same letters in the same order, ignoring accents and punctuation.
@@ -12,6 +12,9 @@
 6. A saved puzzle opens as I left it, and saving never writes over somebody else's changes.
 7. Work that couldn't be saved is in a rescue file once the editor has ended, if one could be written, and it opens as I left it.
 8. Making a rescue file never replaces or changes a file that's already there.
+9. A continuation only adds to the end of the reading that I'm in. All that I typed there stays exactly as it was.
+10. After any continuation, both readings have the same letters, my pinned words are whole and still pinned, and the added letters are within my limit.
+11. No continuation strands a letter in the other reading.
 
 ## Other rules
 Typing
@@ -44,9 +47,22 @@ Suggestions
 - If such a word is unpinned, has no accent and is listed only with one, it takes the accents of the first listed spelling that can stand there, and keeps its capitals. Any spelling with no accent in that reading's lists prevents this, even one with a final apostrophe.
 - The marks that open a word, as in 'na or «re, are those after the last space before it. If there's no space, they're all but the first. They stay with a new word that starts there, since an apostrophe may be a quote.
 
+Continuations
+- The editor opens with the divisions. Ctrl-N's choice lasts until she switches back, and is neither saved nor undone.
+- If her reading ends in a letter, and its last word is neither pinned nor added letters, that word is only begun. Just the longer words that begin with its letters are offered, and only the missing letters are added, as they're listed.
+- Otherwise the word is new, and gets a space before it unless there's one anywhere after her last letter. Straight after an elided word, listed or not, it gets none, and has to begin with a vowel or an h.
+- A new picture may have one or two added letters before it, unless her last word is elided or is added letters. They never contain a listed picture that could stand there.
+- The word is spelled by the rules for word lists, and a picture is in small letters. So po' can come last, and l' can't.
+- The other reading becomes the first division that she'd be offered after typing all that. The continuation is left out if there's none, if it strands a letter, or if the picture reading would be over the limit. Unlisted words in her own reading don't matter.
+- The best 50 are listed, none twice: by fewest shared breaks, added letters and words in the solution, over the whole puzzle, then by most letters, and then alphabetically by plain letters. An empty puzzle has none.
+- A row shows the reading that she's in and then the other, each cut at its beginning if it doesn't fit.
+- Enter changes both readings and puts the cursor at the end, and one Ctrl-Z takes it all back.
+- With 100,000 words, 5,000 pictures, 60 letters and a limit of 8, every key is answered within a second.
+
 Saving
 - Ctrl-Q and Ctrl-C ask before leaving unsaved changes. If the terminal closes or a signal stops the program, they're saved if they can be.
 - A file that another program has changed isn't replaced, and one that it has deleted isn't made again. After any failed save, the puzzle counts as unsaved until a save succeeds. If none does, it's rescued as it stands and printed on quitting, even if the writer chooses not to save, and the exit code is 1.
+- Besides the puzzle, the program may write only files with `.rescue` in their names, in the working folder and up to 16 folders from the root. If a puzzle's rescue file would be elsewhere, there's a warning on opening.
 - On opening, only `PUZZLE.rescue` is looked for, and not the numbered ones. It's mentioned even if the puzzle's own file can't be opened, but not by `--print`.
 - The file is JSON. One whose readings differ, or that has an unknown field, isn't opened. Its word lengths are always counted again.
 - `--print` keeps the notes' tabs and line breaks, and shows any other control character as U+FFFD.
