@@ -94,9 +94,23 @@ pub fn Lexicon.has_unaccented(self, letters: [u8]) -> Bool {
   words.any(word => not word.letters.any(letter => has_accent(letter)))
 }
 
-fn Word.can_precede(self, next: u8?) -> Bool {
-  @ending is not :elided or (next is some(letter) and (is_vowel(letter) or letter == 'h'))
+// The plain letters of every listed word, once each.
+pub fn Lexicon.plain_words(self) -> List<[u8]> { @spellings.map((letters, _) => letters[..]) }
+
+// Returns the ways that these plain letters are offered at the end of a phrase: the first that's
+// listed with a final apostrophe, the first without one, both or neither.
+pub fn Lexicon.last_words(self, letters: [u8]) -> List<Word> {
+  span = Span { start: 0, end: letters.size }
+  first = @find(letters, span) else return []
+  if @find_other(letters, span, first.ending) is some(other) { [first, other] } else { [first] }
 }
+
+fn Word.can_precede(self, next: u8?) -> Bool {
+  @ending is not :elided or (next is some(letter) and allows_elision(letter))
+}
+
+// Whether a word such as l' can come before this plain letter.
+pub fn allows_elision(letter: u8) -> Bool { is_vowel(letter) or letter == 'h' }
 
 // What each reading is made from.
 pub type WordLists {

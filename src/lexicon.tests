@@ -30,3 +30,10 @@ test "an elided word needs a vowel or an h after it, and a truncated one doesn't
   expect spelling(lists.words, each("lre", "l"), 1) is none
   expect spelling(lists.words, each("podi", "po"), 2) == "po"
 }
+
+test "a phrase can end with the first whole and the first truncated spelling, but no elided one" {
+  lexicon = WordLists.new(["Po' po pò po' l' un' un"], []).words
+  (letters, expected) = each(("po", "Po truncated, po whole"), ("un", "un whole"), ("l", ""))
+  found = lexicon.last_words(letters).map(word => "{alphabet.text_of(word.letters)} {word.ending}")
+  expect found.join(", ") == expected
+}
