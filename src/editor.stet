@@ -27,7 +27,7 @@ pub type Editor {
 }
 
 pub fn Editor.new(take puzzle: Puzzle, take lists: WordLists) -> Editor {
-  cursor = puzzle.solution.end_of_gap(puzzle.solution.size())
+  cursor = puzzle.solution.end()
   words = lists.words.size().with_noun("word", "words")
   pictures = lists.pictures.size().with_noun("picture", "pictures")
   var notice = "Your lists have {words} and {pictures}."
@@ -113,7 +113,7 @@ pub fn Editor.move_right(edit self) { @cursor = @reading().place_after(@cursor) 
 
 pub fn Editor.move_to_start(edit self) { @cursor = Place { gap: 0 } }
 
-pub fn Editor.move_to_end(edit self) { @cursor = @reading().end_of_gap(@reading().size()) }
+pub fn Editor.move_to_end(edit self) { @cursor = @reading().end() }
 
 // Types all of the text, or none of it if it has a character that can't be in a rebus.
 pub fn Editor.type_text(edit self, text: Str) {

@@ -55,7 +55,7 @@ fn word_in(phrase: Reading, span: Span) -> Word {
   Word { letters, ending: if is_truncated { :truncated } else { :elided } }
 }
 
-fn is_vowel(letter: u8) -> Bool { letter is 'a' | 'e' | 'i' | 'o' | 'u' }
+pub fn is_vowel(letter: u8) -> Bool { letter is 'a' | 'e' | 'i' | 'o' | 'u' }
 
 // Whether a listed word can stand for these of the plain letters.
 pub spec fn Lexicon.knows(self, letters: [u8], start: Int, end: Int) -> Bool {

@@ -10,6 +10,8 @@ pub fn Reading.has_place(self, place: Place) -> Bool {
 
 pub fn Reading.end_of_gap(self, gap: Size) -> Place { Place { gap, offset: @gaps[gap].size } }
 
+pub fn Reading.end(self) -> Place { @end_of_gap(@letters.size) }
+
 // Returns the place one character to the left, or none at the start.
 pub fn Reading.place_before(self, place: Place) -> Place? {
   if place.offset > 0 { return Place { ..place, offset: place.offset - 1 } }
