@@ -10,7 +10,7 @@ import ./suggest { suggestions }
 // letters, words overlap all the time.
 const forms: List<Text> = ["aàAÀ", "bḃBḂ", "hĥHĤ"]
 
-data Glyph { letter: u8, has_accent: Bool, is_capital: Bool }
+pub data Glyph { letter: u8, has_accent: Bool, is_capital: Bool }
 
 fn Glyph.char(self) -> Char {
   // An h is rare, so that long words still match.
@@ -29,11 +29,11 @@ fn in_form(text: Str, choices: [Int; 4]) -> Text {
   changed
 }
 
-fn bare(text: Str) -> Text { in_form(text, [0, 0, 0, 0]) }
+pub fn bare(text: Str) -> Text { in_form(text, [0, 0, 0, 0]) }
 
-fn lower(text: Str) -> Text { in_form(text, [0, 1, 0, 1]) }
+pub fn lower(text: Str) -> Text { in_form(text, [0, 1, 0, 1]) }
 
-fn upper(text: Str) -> Text { in_form(text, [2, 3, 2, 3]) }
+pub fn upper(text: Str) -> Text { in_form(text, [2, 3, 2, 3]) }
 
 fn with_capitals_of(own: Str, spelling: Str) -> Text {
   var word = ""
@@ -46,28 +46,28 @@ fn with_capitals_of(own: Str, spelling: Str) -> Text {
 }
 
 // What a gap has, and what it becomes after a new word of each kind.
-table Gap    | marks: Str | whole: Str | elided: Str | truncated: Str {
-  empty      | ""         | " "        | "'"         | "' "
-  space      | " "        | " "        | "'"         | "' "
-  apostrophe | "'"        | " "        | "'"         | "' "
-  curly      | "’"        | " "        | "'"         | "' "
-  closing    | "' "       | " "        | "'"         | "' "
-  opening    | " '"       | " '"       | "''"        | "' '"
-  comma      | ", "       | ", "       | "'"         | "', "
-  quote      | " «"       | " «"       | "'«"        | "' «"
-  hyphen     | "-"        | "-"        | "'"         | "'-"
+pub table Gap | marks: Str | whole: Str | elided: Str | truncated: Str {
+  empty       | ""         | " "        | "'"         | "' "
+  space       | " "        | " "        | "'"         | "' "
+  apostrophe  | "'"        | " "        | "'"         | "' "
+  curly       | "’"        | " "        | "'"         | "' "
+  closing     | "' "       | " "        | "'"         | "' "
+  opening     | " '"       | " '"       | "''"        | "' '"
+  comma       | ", "       | ", "       | "'"         | "', "
+  quote       | " «"       | " «"       | "'«"        | "' «"
+  hyphen      | "-"        | "-"        | "'"         | "'-"
 }
 
 // How one reading writes a letter, and what follows it.
-data Writing { has_accent: Bool, is_capital: Bool, ends_word: Bool, gap: Gap, pins: u8 }
+pub data Writing { has_accent: Bool, is_capital: Bool, ends_word: Bool, gap: Gap, pins: u8 }
 
-data Cell { letter: u8, picture: Writing, solution: Writing }
+pub data Cell { letter: u8, picture: Writing, solution: Writing }
 
-data Entry { glyphs: Glyphs, has_apostrophe: Bool, is_picture: Bool }
+pub data Entry { glyphs: Glyphs, has_apostrophe: Bool, is_picture: Bool }
 
-type Cells = List<Cell> where 1 <= it.size <= 9
-type Glyphs = List<Glyph> where 1 <= it.size <= 4
-type Limit = Int where 0 <= it <= 10
+pub type Cells = List<Cell> where 1 <= it.size <= 9
+pub type Glyphs = List<Glyph> where 1 <= it.size <= 4
+pub type Limit = Int where 0 <= it <= 10
 
 fn reading_from(cells: Cells, first_gap: Gap, side: Side) -> Reading {
   var text = Text(first_gap.marks)
@@ -87,7 +87,7 @@ fn reading_from(cells: Cells, first_gap: Gap, side: Side) -> Reading {
   Reading.parse(text) catch _ { panic("these are all letters and marks") }
 }
 
-fn puzzle_from(cells: Cells, first_gap: Gap, limit: Limit) -> Puzzle {
+pub fn puzzle_from(cells: Cells, first_gap: Gap, limit: Limit) -> Puzzle {
   picture = reading_from(cells, first_gap, :picture)
   solution = reading_from(cells, first_gap, :solution)
   var puzzle = Puzzle.of(picture, solution, limit) else panic("they have the same letters")
@@ -102,15 +102,15 @@ fn puzzle_from(cells: Cells, first_gap: Gap, limit: Limit) -> Puzzle {
   puzzle
 }
 
-fn text_of(chars: [Char]) -> Text { chars.map(char => "{char}").join("") }
+pub fn text_of(chars: [Char]) -> Text { chars.map(char => "{char}").join("") }
 
-fn Entry.spelling(self) -> Text { text_of(@glyphs.map(glyph => glyph.char())) }
+pub fn Entry.spelling(self) -> Text { text_of(@glyphs.map(glyph => glyph.char())) }
 
 fn Entry.line(self) -> Text {
   @spelling() + if @has_apostrophe { "'" } else { "" }
 }
 
-fn Entry.is_elided(self) -> Bool { @has_apostrophe and not bare(@spelling()).ends_with("a") }
+pub fn Entry.is_elided(self) -> Bool { @has_apostrophe and not bare(@spelling()).ends_with("a") }
 
 type Model {
   puzzle: Puzzle,
@@ -266,12 +266,15 @@ fn Model.divisions(self) -> List<(Score, Text)> {
   allowed
 }
 
-fn check_against_model(puzzle: Puzzle, entries: [Entry]) {
-  lists = WordLists.new(
+pub fn lists_from(entries: [Entry]) -> WordLists {
+  WordLists.new(
     entries.filter(entry => not entry.is_picture).map(entry => entry.line()),
     entries.filter(entry => entry.is_picture).map(entry => entry.line()),
   )
+}
 
+fn check_against_model(puzzle: Puzzle, entries: [Entry]) {
+  lists = lists_from(entries)
   for side in Side.all {
     allowed = Model.new(puzzle, side, entries).divisions()
     for count in [3, 300] {
