@@ -20,6 +20,7 @@ pub const backspace = "\x7f"
 pub const undo = "\x1a"
 pub const redo = "\x12"
 pub const pin = "\x10"
+pub const switch_list = "\x0e"
 
 pub data Desk { editor: Editor, session: ui.Session }
 

@@ -45,6 +45,14 @@ pub fn draw_line(edit frame: Frame, reading: Reading, review: Review, place: Pla
   column - scroll
 }
 
+// Draws as much of the end of the reading as fits, after an ellipsis if that isn't all of it.
+pub fn draw_end(edit frame: Frame, reading: Reading, review: Review) {
+  runs = styled_runs(reading, review)
+  hidden = max(tui.display_width(reading.text()) - frame.columns, 0)
+  frame.put_row(-hidden, 0, runs)
+  if hidden > 0 { frame.put(0, 0, "…", Style {}) }
+}
+
 fn scroll_to(column: Int, columns: Size) -> Int {
   max(0, column + 1 + min(scroll_margin, columns / 2) - columns)
 }

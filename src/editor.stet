@@ -5,14 +5,20 @@ import ./lexicon { WordLists }
 import ./puzzle { Puzzle, Side }
 import ./reading { Place, Reading }
 import ./review { Review }
+import ./trie { Trie }
 
 // A puzzle as it was, and where the cursor stood.
 data Version { puzzle: Puzzle, side: Side, cursor: Place }
 
+// Which suggestions are listed. Only continuations need the lists as tries, so those aren't built
+// until she asks for them.
+type Listing = divisions | continuations(words: Frozen<Trie>, pictures: Frozen<Trie>)
+
 // The whole editor is copied at each key, so its large parts are Frozen.
 pub type Editor {
   lists: Frozen<WordLists>,
-  // The suggestions are for the reading that isn't being typed in.
+  listing: Listing = :divisions,
+  // Its target is the reading that isn't being typed in.
   pub readonly board: Frozen<Board>,
   pub readonly cursor: Place,
   past: List<Frozen<Version>> = [],
@@ -35,7 +41,7 @@ pub fn Editor.new(take puzzle: Puzzle, take lists: WordLists) -> Editor {
     notice.add(" Left out: {lists.skipped.with_noun("entry", "entries")} not in A to Z.")
   }
 
-  first_board = Frozen.of(Board.new(puzzle, :picture, lists))
+  first_board = Frozen.of(Board.with_divisions(puzzle, :picture, lists))
   Editor { lists: Frozen.of(lists), board: first_board, cursor, saved: Frozen.of(puzzle), notice }
 }
 
@@ -61,9 +67,33 @@ pub fn Editor.review(self, reading: Reading, side: Side) -> Review {
   Review.of(reading, side, @puzzle().reading(side.other()), @lists.value)
 }
 
+// Judges one side of a puzzle that a continuation would give.
+pub fn Editor.review_in(self, puzzle: Puzzle, side: Side) -> Review {
+  Review.of(puzzle.reading(side), side, puzzle.reading(side.other()), @lists.value)
+}
+
 fn Editor.show(edit self, take puzzle: Puzzle, side: Side) {
-  @board = Frozen.of(Board.new(puzzle, side.other(), @lists.value))
+  target = side.other()
+  @board = Frozen.of(match @listing {
+    :divisions => Board.with_divisions(puzzle, target, @lists.value)
+    :continuations(words, pictures) => {
+      target_words = if target is :picture { pictures } else { words }
+      Board.with_continuations(puzzle, target, @lists.value, target_words.value)
+    }
+  })
+
   @selected = 0
+}
+
+// Switches the suggestions between divisions and continuations.
+pub fn Editor.switch_listing(edit self) {
+  @listing = match @listing {
+    :divisions =>
+      :continuations(Frozen.of(Trie.of(@lists.words)), Frozen.of(Trie.of(@lists.pictures)))
+    :continuations(_, _) => :divisions
+  }
+
+  @show(@puzzle(), @side())
 }
 
 // Every change that the writer makes to the puzzle ends here.
@@ -178,9 +208,13 @@ pub fn Editor.set_notes(edit self, notes: Str) {
   @change_to(puzzle)
 }
 
-// Puts the selected suggestion in place of the other reading, and keeps it selected.
+// Uses the selected suggestion. A division stays selected, and a continuation puts the cursor at
+// the end.
 pub fn Editor.adopt_selected(edit self) {
-  if @board.suggestions.is_empty() { return }
+  if @board.count() == 0 { return }
   @change_to(@board.adopted(@selected))
-  @selected = @board.suggestions.find(@puzzle().reading(@board.target)) else 0
+  match @board.suggestions {
+    :divisions(divisions) => @selected = divisions.find(@puzzle().reading(@board.target)) else 0
+    :continuations(_) => @move_to_end()
+  }
 }

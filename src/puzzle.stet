@@ -2,9 +2,9 @@
 import ./alphabet { Letter, Symbol, is_capital }
 import ./reading { Place, Reading, Span }
 
-pub table Side | title: Str {
-  picture      | "picture reading"
-  solution     | "solution"
+pub table Side | title: Str        | label: Str {
+  picture      | "picture reading" | "Pictures"
+  solution     | "solution"        | "Solution"
 }
 
 pub fn Side.other(self) -> Side {

@@ -224,7 +224,8 @@ fn has_apostrophe_after(reading: Reading, word: Span) -> Bool {
 }
 
 fn check_enter(before: Editor, after: Editor) {
-  chosen = before.board.suggestions.get(before.selected) else {
+  :divisions(offered) = before.board.suggestions else panic("Ctrl-N wasn't pressed")
+  chosen = offered.get(before.selected) else {
     expect after.puzzle() == before.puzzle()
     return
   }
@@ -232,7 +233,9 @@ fn check_enter(before: Editor, after: Editor) {
   target = before.side().other()
   was = before.puzzle().reading(target)
   now = after.puzzle().reading(target)
-  expect now == chosen and after.board.suggestions[after.selected] == chosen
+  expect now == chosen
+    and after.board.suggestions is :divisions(next)
+    and next[after.selected] == chosen
   expect after.puzzle().reading(before.side()) == before.puzzle().reading(before.side())
 
   expect now.pins == was.pins

@@ -72,8 +72,8 @@ fn quit_dialog(edit editor: Editor, save: fn(Puzzle) fails io.Error) {
 fn readings_panel(edit editor: Editor) {
   status = if editor.has_unsaved_changes() { " · unsaved" } else { "" }
   ui.panel("Rebus {editor.puzzle().solution.printed_lengths()}{status}", padding: (1, 0), () => {
-    reading_line(edit editor, :solution, "Solution")
-    reading_line(edit editor, :picture, "Pictures")
+    reading_line(edit editor, :solution)
+    reading_line(edit editor, :picture)
 
     solution = editor.review(editor.puzzle().solution, :solution)
     picture = editor.review(editor.puzzle().picture, :picture)
@@ -89,13 +89,13 @@ fn readings_panel(edit editor: Editor) {
   })
 }
 
-fn reading_line(edit editor: Editor, side: Side, label: Str) {
+fn reading_line(edit editor: Editor, side: Side) {
   ui.control(side.name, is_focused => {
     if is_focused { editor.switch_to(side) }
     ui.on_event(event => handle_typing(edit editor, event))
     ui.row(() => {
       style = if is_focused { ui.theme().focus } else { ui.theme().muted }
-      ui.label(label, style: style, width: :fixed(label_width))
+      ui.label(side.label, style: style, width: :fixed(label_width))
       ui.canvas(height: :fixed(1), (edit frame) => {
         place = if side == editor.side() { editor.cursor } else { Place { gap: editor.cursor.gap } }
         reading = editor.puzzle().reading(side)
@@ -129,35 +129,23 @@ fn total(text: Str, stands_out: Bool, style: Style) {
   ui.label(text, style: if stands_out { style } else { Style {} })
 }
 
-const suggestion_columns = [
-  ui.TableColumn { title: "", width: :fixed(1) },
-  ui.TableColumn { title: "Reading" },
-  ui.TableColumn { title: "Stranded", width: :fixed(8), align: :right },
-  ui.TableColumn { title: "Shared", width: :fixed(6), align: :right },
-  ui.TableColumn { title: "Added", width: :fixed(5), align: :right },
-]
-
 fn suggestions_panel(edit editor: Editor) {
   board = copy editor.board
-  ui.panel("Suggestions for the {board.target.title} (↑↓)", height: :fill, padding: (1, 0), () => {
-    if board.puzzle.solution.size() == 0 { return ui.text(welcome, style: ui.theme().muted) }
-    if board.suggestions.is_empty() {
-      return ui.text(
-        "You've pinned more added letters than the limit allows.",
-        style: warning_style,
-      )
+  (side, listing) = match board.suggestions {
+    :divisions(_) => (board.target, "divisions")
+    :continuations(_) => (board.target.other(), "continuations")
+  }
+
+  title = "Suggestions for the {side.title} (↑↓): {listing} · Ctrl-N switches"
+  ui.panel(title, height: :fill, padding: (1, 0), () => {
+    if ui.is_pressed(:char('n'), mods: :ctrl) { editor.switch_listing() }
+    match board.suggestions {
+      :divisions(divisions) => division_list(edit editor, divisions)
+      :continuations(puzzles) => continuation_list(edit editor, puzzles)
     }
 
-    editor.selected = ui.table_list(
-      "suggestions",
-      suggestion_columns[..if board.target is :picture { 5 } else { 4 }],
-      board.suggestions.size,
-      editor.selected,
-      takes_focus: false,
-      (row, column) => suggestion_cell(editor, board.suggestions[row], column),
-    )
-
-    if ui.is_pressed(:enter, help: "use") { editor.adopt_selected() }
+    if board.puzzle.solution.size() == 0 { ui.text(welcome, style: ui.theme().muted) }
+    if board.count() > 0 and ui.is_pressed(:enter, help: "use") { editor.adopt_selected() }
   })
 }
 
@@ -166,7 +154,34 @@ const welcome = """
   Or press Tab and type a picture reading, with its added letters in capitals: CA sedia MO re
   """
 
-fn suggestion_cell(editor: Editor, suggestion: Reading, column: Size) {
+const shared_column = ui.TableColumn { title: "Shared", width: :fixed(6), align: :right }
+const added_column = ui.TableColumn { title: "Added", width: :fixed(5), align: :right }
+
+const division_columns = [
+  ui.TableColumn { title: "", width: :fixed(1) },
+  ui.TableColumn { title: "Reading" },
+  ui.TableColumn { title: "Stranded", width: :fixed(8), align: :right },
+  shared_column,
+  added_column,
+]
+
+fn division_list(edit editor: Editor, divisions: [Reading]) {
+  if editor.puzzle().solution.size() == 0 { return }
+  if divisions.is_empty() {
+    return ui.text("You've pinned more added letters than the limit allows.", style: warning_style)
+  }
+
+  editor.selected = ui.table_list(
+    "divisions",
+    division_columns[..if editor.board.target is :picture { 5 } else { 4 }],
+    divisions.size,
+    editor.selected,
+    takes_focus: false,
+    (row, column) => division_cell(editor, divisions[row], column),
+  )
+}
+
+fn division_cell(editor: Editor, suggestion: Reading, column: Size) {
   target = editor.board.target
   review = editor.review(suggestion, target)
   match column {
@@ -176,6 +191,40 @@ fn suggestion_cell(editor: Editor, suggestion: Reading, column: Size) {
     3 => ui.label("{review.score.shared_breaks}", align: :right)
     else => ui.label("{review.score.added}", align: :right)
   }
+}
+
+fn continuation_list(edit editor: Editor, puzzles: [Puzzle]) {
+  if puzzles.is_empty() { return ui.text("There are no continuations.") }
+  columns = [
+    ui.TableColumn { title: editor.side().label },
+    ui.TableColumn { title: editor.side().other().label },
+    shared_column,
+    added_column,
+  ]
+
+  editor.selected = ui.table_list(
+    "continuations",
+    columns,
+    puzzles.size,
+    editor.selected,
+    takes_focus: false,
+    (row, column) => continuation_cell(editor, puzzles[row], column),
+  )
+}
+
+fn continuation_cell(editor: Editor, puzzle: Puzzle, column: Size) {
+  match column {
+    0 => reading_end(editor, puzzle, editor.side())
+    1 => reading_end(editor, puzzle, editor.side().other())
+    2 => ui.label("{editor.review_in(puzzle, :picture).score.shared_breaks}", align: :right)
+    else => ui.label("{editor.review_in(puzzle, :picture).score.added}", align: :right)
+  }
+}
+
+fn reading_end(editor: Editor, puzzle: Puzzle, side: Side) {
+  ui.canvas(height: :fixed(1), (edit frame) => {
+    drawing.draw_end(edit frame, puzzle.reading(side), editor.review_in(puzzle, side))
+  })
 }
 
 fn notes_panel(edit editor: Editor) {
