@@ -33,6 +33,7 @@ table Key          | sequence: Str {
   down             | keys.down
   page_up          | keys.page_up
   page_down        | keys.page_down
+  switch_list      | keys.switch_list
 }
 
 // Random keys seldom make a puzzle with several pins, so most runs start from one.
@@ -223,8 +224,40 @@ fn has_apostrophe_after(reading: Reading, word: Span) -> Bool {
   reading.gaps[word.end].first() == '\''
 }
 
+fn check_pins_stay(was: Reading, now: Reading) {
+  expect now.pins == was.pins
+  for pin in was.pins {
+    expect now.spelling(pin) == was.spelling(pin)
+    expect has_apostrophe_after(now, pin) == has_apostrophe_after(was, pin)
+    expect has_apostrophe_before(now, pin) or not has_apostrophe_before(was, pin)
+  }
+}
+
 fn check_enter(before: Editor, after: Editor) {
-  :divisions(offered) = before.board.suggestions else panic("Ctrl-N wasn't pressed")
+  match before.board.suggestions {
+    :divisions(offered) => check_division(offered, before, after)
+    :continuations(offered) => check_continuation(offered, before, after)
+  }
+}
+
+fn check_continuation(offered: [Puzzle], before: Editor, after: Editor) {
+  chosen = offered.get(before.selected) else {
+    expect Version.of(after) == Version.of(before)
+    return
+  }
+
+  own = chosen.reading(before.side()).text()
+  expect after.puzzle() == chosen and cursor_index(after) == own.char_count()
+  expect own.starts_with(before.puzzle().reading(before.side()).text())
+  expect chosen.picture.letters.count(letter => is_capital(letter)) <= before.puzzle().added_limit
+  expect after.review(chosen.reading(before.side().other()), before.side().other()).score.stranded
+    == 0
+  for side in Side.all {
+    check_pins_stay(before.puzzle().reading(side), chosen.reading(side))
+  }
+}
+
+fn check_division(offered: [Reading], before: Editor, after: Editor) {
   chosen = offered.get(before.selected) else {
     expect after.puzzle() == before.puzzle()
     return
@@ -238,13 +271,7 @@ fn check_enter(before: Editor, after: Editor) {
     and next[after.selected] == chosen
   expect after.puzzle().reading(before.side()) == before.puzzle().reading(before.side())
 
-  expect now.pins == was.pins
-  for pin in was.pins {
-    expect now.spelling(pin) == was.spelling(pin)
-    expect has_apostrophe_after(now, pin) == has_apostrophe_after(was, pin)
-    expect has_apostrophe_before(now, pin) or not has_apostrophe_before(was, pin)
-  }
-
+  check_pins_stay(was, now)
   if target is :picture {
     expect now.letters.count(letter => is_capital(letter)) <= before.puzzle().added_limit
   }
@@ -288,6 +315,7 @@ fn check_restores(edit from: List<Version>, edit to: List<Version>, before: Edit
 fn check_keys(start: Start, pressed: [Key]) {
   first = start.puzzle()
   var desk = Desk.new(puzzle: first), past = List<Version>(), undone = List<Version>(), tabs = 0
+  var lists_continuations = false
   for key in pressed {
     before = copy desk.editor
     screen = desk.press(key.sequence).text()
@@ -299,6 +327,9 @@ fn check_keys(start: Start, pressed: [Key]) {
     if key is :tab { tabs += 1 }
     is_in_notes = tabs % 3 == 2
     expect is_in_notes or after.side() == if tabs % 3 == 0 { :solution } else { :picture }
+
+    if key is :switch_list and not is_in_notes { lists_continuations = not lists_continuations }
+    expect screen.contains(if lists_continuations { ": continuations" } else { ": divisions" })
 
     match key {
       :undo => check_restores(edit past, edit undone, before, after)
@@ -338,6 +369,15 @@ test "every edit is tried at every place in both readings, and undone and redone
   pressed.grow_by(steps, :right)
   pressed.extend([key, :enter, :undo, :undo, :redo, :redo])
   check_keys(start, pressed)
+}
+
+test "a continuation is used after every kind of ending in both readings, and undone and redone" {
+  set_time_limit(120s)
+  var pressed: List<Key> = if each(Side.all) is :picture { [:tab] } else { [] }
+  pressed.extend([:switch_list, :page_up, :page_up])
+  pressed.grow_by(2, each(Key.r, :capital, :space, :apostrophe, :pin, :backspace))
+  pressed.extend([each(Key.r, :space, :pin), :home, :down, :enter, :enter, :undo, :undo, :redo])
+  check_keys(each(Start.all), pressed)
 }
 
 const few_gaps: List<Text> = ["", " ", "'", "' ", " '", "''"]
