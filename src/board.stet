@@ -1,6 +1,7 @@
 // A puzzle with the suggestions for it. A change to the puzzle makes a new board, so the
 // suggestions are never out of date.
 import ./continuations { continuations }
+import ./extending { continues, strands_nothing }
 import ./lexicon { WordLists }
 import ./puzzle { Puzzle, Side }
 import ./reading { Reading }
@@ -23,6 +24,9 @@ pub type Board {
     (every division in divisions { obeys_rules(division, @puzzle, @target) })
       and (divisions.size > 0) == can_suggest(@puzzle, @target)
   }
+  claim if @suggestions is :continuations(puzzles) {
+    every longer in puzzles { continues(longer, @puzzle, @target.other()) }
+  }
 
 pub fn Board.with_divisions(take puzzle: Puzzle, target: Side, lists: WordLists) -> Board {
   claim result.puzzle == old puzzle and result.target == target
@@ -40,6 +44,8 @@ pub fn Board.with_continuations(
   target_words: Trie,
 ) -> Board {
   claim result.puzzle == old puzzle and result.target == target
+  claim result.suggestions is :continuations(puzzles)
+    and every longer in puzzles { strands_nothing(longer, target, lists) }
 
   found = continuations(puzzle, target.other(), lists, target_words, suggestion_count)
   Board { puzzle, target, suggestions: :continuations(found) }

@@ -2,7 +2,7 @@
 //
 // The forecast only chooses among the words. The rules are kept by `extended`, whichever it
 // chooses.
-import ./extending { Joint, extended }
+import ./extending { Joint, continues, extended, strands_nothing }
 import ./forecast { Front, Tail }
 import ./lexicon { Lexicon, Word, WordLists, allows_elision }
 import ./puzzle { Puzzle, Side }
@@ -40,6 +40,13 @@ pub fn continuations(
   other_words: Trie,
   count: Size,
 ) -> List<Puzzle> {
+  // **Only more.** What she typed stays, and so do her pins. The added letters are within the
+  // limit.
+  claim every longer in result { continues(longer, puzzle, side) }
+
+  // **Nothing stranded** in the other reading.
+  claim every longer in result { strands_nothing(longer, side.other(), lists) }
+
   joint = Joint.of(puzzle.reading(side), side) else return []
   stems = stems_of(puzzle, side, joint, lists.pictures, other_words)
   best_choices(stems, side, joint, lists.lexicon(side), other_words, count).map(choice => {

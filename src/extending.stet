@@ -2,6 +2,7 @@
 import ./alphabet { Symbol, is_apostrophe, is_capital, plain }
 import ./lexicon { Word, WordLists, is_vowel }
 import ./puzzle { Puzzle, Side }
+import ./ranking { capitals, tally_of }
 import ./reading { Reading }
 import ./review { Review }
 import ./suggest
@@ -50,15 +51,33 @@ pub fn Joint.symbols_for(self, added: [u8], word: Word, side: Side) -> List<Symb
   symbols
 }
 
+// What every continuation of this side of the puzzle has to be.
+pub spec fn continues(longer: Puzzle, puzzle: Puzzle, side: Side) -> Bool {
+  longer.goes_on_from(puzzle, side) and capitals(longer.picture.letters) <= puzzle.added_limit
+}
+
+pub spec fn strands_nothing(puzzle: Puzzle, side: Side, lists: WordLists) -> Bool {
+  tally_of(puzzle.reading(side), side, puzzle.reading(side.other()), lists.lexicon(side)).stranded
+    == 0
+}
+
 // Types the symbols at the end of this side, and gives the other side its first division. Returns
 // none if there's no division, if it strands a letter, or if there are too many added letters.
 pub fn extended(puzzle: Puzzle, side: Side, symbols: [Symbol], lists: WordLists) -> Puzzle? {
+  claim if result is some(longer) { continues(longer, puzzle, side) }
+  claim if result is some(longer) { strands_nothing(longer, side.other(), lists) }
+
   var typed = copy puzzle, place = puzzle.reading(side).end()
-  for symbol in symbols { place = typed.insert(side, place, symbol) }
+  for symbol in symbols {
+    invariant place == typed.reading(side).end() and typed.goes_on_from(puzzle, side)
+
+    place = typed.insert(side, place, symbol)
+  }
+
   own = typed.reading(side)
   if side.added_count(own.letters) > typed.added_limit { return none }
 
   division = try suggest.suggestions(typed, side.other(), lists, 1).first()
-  if Review.of(division, side.other(), own, lists).score.stranded > 0 { return none }
+  if Review.of(division, side.other(), own, lists).score.stranded != 0 { return none }
   typed.with_reading(side.other(), division)
 }

@@ -76,6 +76,13 @@ fn after_insertion(pin: Span, at: Size) -> Span? {
   if at >= pin.end { pin } else { none }
 }
 
+proof fn earlier_pins_stay(pins: [Span], at: Size) {
+  require every pin in pins { pin.start < pin.end <= at }
+  claim pins.filter_map(pin => after_insertion(pin, at)) == pins
+
+  if pins.size > 0 { earlier_pins_stay(pins[..pins.size - 1], at) }
+}
+
 // Returns where a pin goes when a letter is removed, or none if the letter was one of its own.
 fn after_removal(pin: Span, at: Size) -> Span? {
   if at < pin.start { return Span { start: pin.start - 1, end: pin.end - 1 } }
@@ -87,10 +94,38 @@ fn hold_pins(edit gaps: List<List<Mark>>, edit pins: List<Span>) {
   claim gaps.size == old gaps.size
   claim every pin in pins { is_word(gaps, pin) }
 
+  // After an edit that's past every pin, the most that's needed is a space.
+  claim every at in 0..gaps.size {
+    if are_words_up_to(at, old gaps, old pins) {
+      pins == old pins and only_adds_to(at, gaps, old gaps)
+    }
+  }
+
   for pin in pins {
+    invariant every at in 0..gaps.size {
+      if are_words_up_to(at, old gaps, pins) { only_adds_to(at, gaps, old gaps) }
+    }
+
     if not is_edge(gaps, pin.start) { gaps[pin.start].push(' ') }
     if not is_edge(gaps, pin.end) { gaps[pin.end].push(' ') }
   }
 
   pins.retain(pin => is_word(gaps, pin))
+}
+
+// Whether these would all be whole words if the phrase ended at this position.
+spec fn are_words_up_to(at: Int, gaps: [List<Mark>], pins: [Span]) -> Bool {
+  0 <= at < gaps.size and every pin in pins {
+    pin.start < pin.end <= at
+      and (pin.start == 0 or gaps[pin.start].size > 0)
+      and (pin.end == at or gaps[pin.end].size > 0)
+      and every inside in pin.start + 1..pin.end { gaps[inside].size == 0 }
+  }
+}
+
+// Whether the gaps are as they were, except that this one may have more marks at its end.
+spec fn only_adds_to(at: Int, gaps: [List<Mark>], before: [List<Mark>]) -> Bool {
+  gaps.size == before.size and every index, gap in gaps {
+    gap == before[index] or (index == at and gap.starts_with(before[index]))
+  }
 }

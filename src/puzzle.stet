@@ -49,16 +49,34 @@ pub fn Puzzle.with_reading(self, side: Side, take reading: Reading) -> Puzzle {
   }
 }
 
+// This side has only been added to, the other keeps its pinned words, and nothing else has changed.
+pub spec fn Puzzle.goes_on_from(self, before: Puzzle, side: Side) -> Bool {
+  @reading(side).only_adds_to(before.reading(side))
+    and @reading(side.other()).has_pinned_words_of(before.reading(side.other()))
+    and @added_limit == before.added_limit
+    and @notes == before.notes
+}
+
 // Types a symbol into one reading, and returns the place after it. A letter goes into the other
 // reading too.
 pub fn Puzzle.insert(edit self, side: Side, place: Place, symbol: Symbol) -> Place {
+  claim if place == (old self).reading(side).end() {
+    result == @reading(side).end() and @goes_on_from(old self, side)
+  }
+
   after = match side {
     :picture => insert_in(edit @picture, edit @solution, place, symbol)
     :solution => insert_in(edit @solution, edit @picture, place, symbol)
   }
 
   // A paste comes here for each symbol, so this looks only at the gaps beside the new one.
-  for gap in place.gap..=after.gap { @picture.separate_capitals_at(gap) }
+  for gap in place.gap..after.gap + 1 {
+    invariant if place == (old self).reading(side).end() {
+      after == @reading(side).end() and @goes_on_from(old self, side)
+    }
+
+    @picture.separate_capitals_at(gap)
+  }
 
   after
 }
@@ -66,6 +84,9 @@ pub fn Puzzle.insert(edit self, side: Side, place: Place, symbol: Symbol) -> Pla
 fn insert_in(edit own: Reading, edit other: Reading, place: Place, symbol: Symbol) -> Place {
   proved require own.plain_letters() == other.plain_letters()
   claim own.plain_letters() == other.plain_letters()
+  claim if place == (old own).end() {
+    result == own.end() and own.only_adds_to(old own) and other.has_pinned_words_of(old other)
+  }
 
   match symbol {
     :mark(mark) => {

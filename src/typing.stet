@@ -24,14 +24,36 @@ pub fn Reading.place_after(self, place: Place) -> Place? {
   if place.gap < @letters.size { Place { gap: place.gap + 1 } } else { none }
 }
 
+// The same words are pinned, and they're spelled the same.
+pub spec fn Reading.has_pinned_words_of(self, before: Reading) -> Bool {
+  @pins == before.pins and every pin in @pins {
+    every at in pin.start..pin.end { @letters[at] == before.letters[at] }
+  }
+}
+
+// Every letter, mark and pin is where it was, and whatever is new comes after them all.
+pub spec fn Reading.only_adds_to(self, before: Reading) -> Bool {
+  size = before.letters.size
+  @pins == before.pins
+    and @letters.size >= size
+    and (every at in 0..size {
+      @letters[at] == before.letters[at] and @gaps[at] == before.gaps[at]
+    })
+    and @gaps[size].starts_with(before.gaps[size])
+}
+
 pub fn Reading.insert_letter(edit self, place: Place, letter: Letter) {
   require @has_place(place)
   claim @letters == (old @letters)[..place.gap] + [letter] + (old @letters)[place.gap..]
+  claim if place.gap == old @letters.size { @has_pinned_words_of(old self) }
+  claim if place == (old self).end() { @only_adds_to(old self) and @gaps[place.gap + 1].size == 0 }
 
   marks_after = @gaps[place.gap].split_off(place.offset)
   @gaps.insert(place.gap + 1, marks_after)
   @letters.insert(place.gap, letter)
   @pins = @pins.filter_map(pin => after_insertion(pin, place.gap))
+  proof if place.gap == old @letters.size { earlier_pins_stay(old @pins, place.gap) }
+  prove if place.gap == old @letters.size { are_words_up_to(place.gap, @gaps, @pins) }
   hold_pins(edit @gaps, edit @pins)
 }
 
@@ -54,6 +76,13 @@ fn Reading.replace_with_gap(edit self, at: Size, take gap: List<Mark>) {
 pub fn Reading.insert_mark(edit self, place: Place, mark: Mark) {
   require @has_place(place)
   claim @letters == old @letters
+  claim if every pin in old @pins { pin.end <= place.gap } { @pins == old @pins }
+  claim if every pin in old @pins { pin.end <= place.gap }
+      and place == (old self).end_of_gap(place.gap) {
+    @gaps[place.gap].size > place.offset and only_adds_to(place.gap, @gaps, old @gaps)
+  }
+
+  claim if place == (old self).end() { @gaps[place.gap].size == place.offset + 1 }
 
   @gaps[place.gap].insert(place.offset, mark)
   hold_pins(edit @gaps, edit @pins)
@@ -72,6 +101,7 @@ pub fn Reading.remove_mark(edit self, place: Place) {
 pub fn Reading.follow_insertion(edit self, at: Size, letter: Letter) {
   require at <= @letters.size
   claim @letters == (old @letters)[..at] + [letter] + (old @letters)[at..]
+  claim if at == old @letters.size { @has_pinned_words_of(old self) }
 
   place = @make_room(at)
   @insert_letter(place, letter)
@@ -81,6 +111,7 @@ pub fn Reading.follow_insertion(edit self, at: Size, letter: Letter) {
 // word and its apostrophe, and a space keeps the letter from making an elision with it.
 fn Reading.make_room(edit self, at: Size) -> Place {
   claim @letters == old @letters and result.gap == at
+  claim if at == @letters.size { @pins == old @pins }
 
   if at == 0 {
     if not @has_pinned_opening(at) { return @end_of_gap(at) }
@@ -132,6 +163,11 @@ pub fn Reading.separate_capitals(edit self) {
 // Puts a space in this gap if a capital meets a small letter there.
 pub fn Reading.separate_capitals_at(edit self, at: Size) {
   claim @letters == old @letters
+  claim if every pin in old @pins { pin.end <= at } {
+    @pins == old @pins and only_adds_to(at, @gaps, old @gaps)
+  }
+
+  claim if at >= @letters.size { self == old self }
 
   if not 0 < at < @letters.size or @has_break(at) { return }
   if is_capital(@letters[at - 1]) != is_capital(@letters[at]) {
