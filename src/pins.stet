@@ -76,13 +76,6 @@ fn after_insertion(pin: Span, at: Size) -> Span? {
   if at >= pin.end { pin } else { none }
 }
 
-proof fn earlier_pins_stay(pins: [Span], at: Size) {
-  require every pin in pins { pin.start < pin.end <= at }
-  claim pins.filter_map(pin => after_insertion(pin, at)) == pins
-
-  if pins.size > 0 { earlier_pins_stay(pins[..pins.size - 1], at) }
-}
-
 // Returns where a pin goes when a letter is removed, or none if the letter was one of its own.
 fn after_removal(pin: Span, at: Size) -> Span? {
   if at < pin.start { return Span { start: pin.start - 1, end: pin.end - 1 } }

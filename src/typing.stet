@@ -52,7 +52,6 @@ pub fn Reading.insert_letter(edit self, place: Place, letter: Letter) {
   @gaps.insert(place.gap + 1, marks_after)
   @letters.insert(place.gap, letter)
   @pins = @pins.filter_map(pin => after_insertion(pin, place.gap))
-  proof if place.gap == old @letters.size { earlier_pins_stay(old @pins, place.gap) }
   prove if place.gap == old @letters.size { are_words_up_to(place.gap, @gaps, @pins) }
   hold_pins(edit @gaps, edit @pins)
 }
