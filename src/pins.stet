@@ -90,13 +90,13 @@ fn hold_pins(edit gaps: List<List<Mark>>, edit pins: List<Span>) {
   // After an edit that's past every pin, the most that's needed is a space.
   claim every at in 0..gaps.size {
     if are_words_up_to(at, old gaps, old pins) {
-      pins == old pins and only_adds_to(at, gaps, old gaps)
+      pins == old pins and only_gap_grows(at, gaps, old gaps)
     }
   }
 
   for pin in pins {
     invariant every at in 0..gaps.size {
-      if are_words_up_to(at, old gaps, pins) { only_adds_to(at, gaps, old gaps) }
+      if are_words_up_to(at, old gaps, pins) { only_gap_grows(at, gaps, old gaps) }
     }
 
     if not is_edge(gaps, pin.start) { gaps[pin.start].push(' ') }
@@ -117,7 +117,7 @@ spec fn are_words_up_to(at: Int, gaps: [List<Mark>], pins: [Span]) -> Bool {
 }
 
 // Whether the gaps are as they were, except that this one may have more marks at its end.
-spec fn only_adds_to(at: Int, gaps: [List<Mark>], before: [List<Mark>]) -> Bool {
+spec fn only_gap_grows(at: Int, gaps: [List<Mark>], before: [List<Mark>]) -> Bool {
   gaps.size == before.size and every index, gap in gaps {
     gap == before[index] or (index == at and gap.starts_with(before[index]))
   }

@@ -78,7 +78,7 @@ pub fn Reading.insert_mark(edit self, place: Place, mark: Mark) {
   claim if every pin in old @pins { pin.end <= place.gap } { @pins == old @pins }
   claim if every pin in old @pins { pin.end <= place.gap }
       and place == (old self).end_of_gap(place.gap) {
-    @gaps[place.gap].size > place.offset and only_adds_to(place.gap, @gaps, old @gaps)
+    @gaps[place.gap].size > place.offset and only_gap_grows(place.gap, @gaps, old @gaps)
   }
 
   claim if place == (old self).end() { @gaps[place.gap].size == place.offset + 1 }
@@ -163,7 +163,7 @@ pub fn Reading.separate_capitals(edit self) {
 pub fn Reading.separate_capitals_at(edit self, at: Size) {
   claim @letters == old @letters
   claim if every pin in old @pins { pin.end <= at } {
-    @pins == old @pins and only_adds_to(at, @gaps, old @gaps)
+    @pins == old @pins and only_gap_grows(at, @gaps, old @gaps)
   }
 
   claim if at >= @letters.size { self == old self }
