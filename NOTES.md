@@ -36,7 +36,7 @@ Word lists
 - A word that's listed both with and without a final apostrophe is offered both ways wherever both can stand, as separate suggestions that rank equally, such as "un amica" and "un'amica". Each counts toward the 50.
 - A word that ends in a consonant and an apostrophe, such as l', is used only before a vowel or an h.
 
-Suggestions
+Divisions
 - The best 50 are listed, and the one that's in use is ticked.
 - A stranded letter is one that's in no listed or pinned word, and isn't an added letter. Suggestions may have some, to show where a word is missing, and those come last.
 - The letters left between two words never contain a whole listed word. To have RE as added letters when "re" is a picture, type it and pin it.

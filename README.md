@@ -27,7 +27,8 @@ UTF-8 text, with spaces or lines between its words, and `#` before a comment.
 | Tab, Shift-Tab | moves among the solution, the picture reading and the drawing notes |
 | letters | go into both readings. In the picture reading, capitals are the added letters |
 | spaces, punctuation | go only into the reading that you're in |
-| ↑ ↓, Enter | choose and use a suggestion for the *other* reading |
+| ↑ ↓, Enter | choose and use a suggestion |
+| Ctrl-N | switches the suggestions between divisions of the *other* reading, and continuations of this one |
 | Ctrl-P | pins or unpins the word at the cursor |
 | PgUp, PgDn | raise or lower the limit on added letters |
 | Ctrl-Z, Ctrl-R | undo and redo |
@@ -37,10 +38,16 @@ The brackets show the solution's words above the letters and the pictures below:
 word, `═` a pinned one, `+` added letters, and `?` stranded letters, which make no listed word. A
 `│` is a break that both readings share. In a suggestion, stranded letters are in `[brackets]`.
 
-Suggestions are ranked by fewest stranded letters, then fewest shared breaks, added letters and
+Divisions are ranked by fewest stranded letters, then fewest shared breaks, added letters and
 words. An unpinned word that's listed both with and without a final apostrophe is offered both ways,
 as in "un amica" and "un'amica", and one that's listed only with an accent is given it. NOTES.md has
 the smaller rules.
+
+A continuation puts one more listed word at the end of the reading that you're in, or finishes the
+word that you've begun, and divides the other reading so that no letter is stranded. Type `Amore`
+and a space, and press Ctrl-N to find "Amore momento", drawn as "amo remo mento". A new picture may
+come with one or two added letters. Continuations are ranked by fewest shared breaks, added letters
+and words in the solution, then by most letters, and then alphabetically.
 
 If the editor ends with a puzzle that it failed to save, as when another program has changed or
 deleted the file, it writes the puzzle to `rosario.json.rescue`. If that name is taken, it uses the
@@ -60,18 +67,26 @@ names in its last message and never removes. When you open rosario.json, it tell
   rank higher can be missing. With a limit of 4, "X re [zzzz]" is offered and "[x] re ZZZZ" isn't,
   though it strands fewer. Nor is "TRE" offered for "T re". To have such a reading, type it and pin
   its added letters.
+- A continuation changes the other reading just as typing it and using the first division would. So
+  unless it's pinned, that reading's last word is spelled afresh from the lists, and punctuation
+  after it moves to the new end.
 
 ## What's proved
 - Both readings always have the same letters in the same order, ignoring accents, case and
   punctuation, whether the puzzle was typed, changed by a suggestion or read from a file.
-- Every suggestion on offer keeps each pinned word whole and in its place, with its accents and
+- Every division on offer keeps each pinned word whole and in its place, with its accents and
   capitals. The marks after it stay as they were, as in `l'` and `po'`, and so do those that open it,
   as in `'na`. It's never given an apostrophe of its own.
 - No suggested picture reading has more added letters than the limit.
-- There's at least one suggestion, unless the puzzle has no letters, or it's for a picture reading
+- There's at least one division, unless the puzzle has no letters, or it's for a picture reading
   whose pinned added letters are over the limit. The search never meets a dead end.
-- No suggestion comes after a worse one, by stranded letters, then shared breaks, added letters and
+- No division comes after a worse one, by stranded letters, then shared breaks, added letters and
   words. Those four are counted in the suggested reading itself, as are the totals for the screen.
+- A continuation only adds to the end of the reading that you're in: every letter and mark there
+  stays as it was. In both readings the same words are pinned, whole and with the same accents and
+  capitals. The limit and the notes don't change.
+- No continuation strands a letter in the other reading, or leaves more added letters than the
+  limit. These two rules are checked on each continuation before it's listed.
 - The word lengths, such as `(1'5 2 4)`, are those of the solution as it's written, with an
   apostrophe just where there's one and no space between two words.
 - Only saving and rescuing write a file. Saving does so only by a library call that refuses if the
@@ -86,10 +101,13 @@ names in its last message and never removes. When you open rosario.json, it tell
   under each accent, and what counts as one whole word.
 - Reading the word lists, and which of them each reading uses. The ranking's proof takes the words
   as given.
-- That the suggestions are the best 50 of all divisions, with none missing or repeated, and how
+- That the divisions are the best 50 of all divisions, with none missing or repeated, and how
   their unpinned words are spelled and punctuated. They're compared with a slow model that tries
   every way to place the spaces in up to nine letters, with accents, punctuation, elided and
   truncated words, and both kinds of list.
+- Which continuations are listed, in what order, and how their new words are spelled and spaced.
+  They're compared with a slow model that types every word that could come next. Also that a pinned
+  word in the other reading keeps its apostrophe through a continuation.
 - What each key does: where a character and the cursor go, how pins and apostrophes follow an edit,
   that Enter uses the selected suggestion, and what undo and redo bring back. Generated keys are
   checked against a model.
@@ -102,9 +120,15 @@ names in its last message and never removes. When you open rosario.json, it tell
 
 ## What's checked as it runs
 The proofs are about calls that return. Indexes and sums are checked at run time, as are the
-cursor's place when typing and the selected row on Enter. A failed check abandons that key.
+cursor's place when typing, the selected row on Enter, and that each continuation that the search
+chooses keeps the rules. A failed check abandons that key.
 
 With a million listed words it starts in under a second, and answers a key in about 30 ms on a
 phrase of 2,800 letters. test/large.py runs that case. The search takes time and memory for each
 letter times the limit on added letters, so with a limit of 2,800 that phrase needs 0.6 s and 600 MB.
 It's also slow on tens of thousands of letters in a row that have no listed word.
+
+With 100,000 words, 5,000 pictures, 60 letters and a limit of 8, continuations take under 0.1 s a
+key, or 0.3 s if the lists give every one of them a division. test/continuing.py runs both cases.
+With a million words and 2,800 letters, Ctrl-N takes 0.7 s and later keys 0.3 s. Each of the 50 that
+are listed needs its own search for a division, so with a limit of 2,800 as well, a key takes 20 s.
