@@ -44,7 +44,11 @@ pub fn Trie.of(lexicon: Lexicon) -> Trie {
   Trie { forks }
 }
 
-fn bit_of(letter: u8) -> u32 { u32(1) << (letter - 'a') }
+fn bit_of(letter: u8) -> u32 {
+  require letter is 'a'..='z'
+
+  u32(1) << (letter - 'a')
+}
 
 // Returns none if no word goes on with this plain letter.
 pub fn Trie.child(self, node: Node, letter: u8) -> Node? {
