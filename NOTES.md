@@ -1,7 +1,8 @@
 # Notes
 
 ## Open questions
-- **What is "straight after an elided word"?** Taken as: the reading ends in a consonant and one apostrophe, and nothing else. After "l' " or "l'«" the last word is still elided, so it takes no added letters, but any word may follow, after a space. So "l'«" goes on to "l'« amore", and she gets "l'«amore" by typing the a first.
+- **Should a pinned first word get the capital?** Taken as no, since rule 2 says that a suggestion never respells a pinned word. With "case" pinned, she's offered "case di amore".
+- **Should continuing the solution itself give it the capital?** Taken as no, since rule 9 says that all she typed there stays exactly as it was. So "amore " goes on to "amore mite".
 
 ## Rules that must always hold
 1. My two readings always have the same letters in the same order, ignoring accents and punctuation.
@@ -15,6 +16,8 @@
 9. A continuation only adds to the end of the reading that I'm in. All that I typed there stays exactly as it was.
 10. After any continuation, both readings have the same letters, my pinned words are whole and still pinned, and the added letters are within my limit.
 11. No continuation strands a letter in the other reading.
+12. Enter gives me just the solution that the row showed.
+13. The capital that begins a suggested solution changes no other letter, no accent, no word length and nothing in the picture reading.
 
 ## Other rules
 Typing
@@ -37,7 +40,7 @@ Word lists
 - A word that ends in a consonant and an apostrophe, such as l', is used only before a vowel or an h.
 
 Divisions
-- The best 50 are listed, and the one that's in use is ticked.
+- The best 50 are listed. One is ticked only if using it would change nothing, not even a capital.
 - A stranded letter is one that's in no listed or pinned word, and isn't an added letter. Suggestions may have some, to show where a word is missing, and those come last.
 - The letters left between two words never contain a whole listed word. To have RE as added letters when "re" is a picture, type it and pin it.
 - From left to right, each such group is added if the limit has room for all of it, and otherwise stranded. The search doesn't choose which to add.
@@ -47,10 +50,17 @@ Divisions
 - If such a word is unpinned, has no accent and is listed only with one, it takes the accents of the first listed spelling that can stand there, and keeps its capitals. Any spelling with no accent in that reading's lists prevents this, even one with a final apostrophe.
 - The marks that open a word, as in 'na or «re, are those after the last space before it. If there's no space, they're all but the first. They stay with a new word that starts there, since an apostrophe may be a quote.
 
+The capital
+- A suggested solution begins with a capital, among the divisions and when the pictures are continued, unless its first word is pinned. That's its first letter, whatever marks come before it, and even if it's stranded.
+- The letter keeps its accent, so "è" becomes "È". The five that have no capital with their accent (ǰ, ẖ, ẗ, ẘ and ẙ) stay small, by rule 13.
+- The capital isn't an added letter, and has no part in the ranking. Using a division that changes only the capital is a change like any other.
+- Typing, opening, saving and `--print` add no capital.
+
 Continuations
 - The editor opens with the divisions. Ctrl-N's choice lasts until she switches back, and is neither saved nor undone.
 - If her reading ends in a letter, and its last word is neither pinned nor added letters, that word is only begun. Just the longer words that begin with its letters are offered, and only the missing letters are added, as they're listed.
 - Otherwise the word is new, and gets a space before it unless there's one anywhere after her last letter. Straight after an elided word, listed or not, it gets none, and has to begin with a vowel or an h.
+- "Straight after" means that the reading ends in a consonant and one apostrophe, and nothing else. After "l' " or "l'«" the last word is still elided, but any word may follow, after a space. So "l'«" goes on to "l'« amore".
 - A new picture may have one or two added letters before it, unless her last word is elided or is added letters. They never contain a listed picture that could stand there.
 - The word is spelled by the rules for word lists, and a picture is in small letters. So po' can come last, and l' can't.
 - The other reading becomes the first division that she'd be offered after typing all that. The continuation is left out if there's none, if it strands a letter, or if the picture reading would be over the limit. Unlisted words in her own reading don't matter.
