@@ -73,6 +73,12 @@ pub fn capital(letter: Letter) -> Letter {
   if plain(upper) == plain(letter) and is_capital(upper) { upper } else { bare_capital(letter) }
 }
 
+// The letter as it begins a sentence. One such as ǰ stays small, since no capital has its accent.
+pub fn initial(letter: Letter) -> Letter {
+  upper = capital(letter)
+  if small(upper) == letter { upper } else { letter }
+}
+
 pub fn in_case_of(letter: Letter, model: Letter) -> Letter {
   if is_capital(model) { capital(letter) } else { small(letter) }
 }

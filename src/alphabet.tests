@@ -48,6 +48,19 @@ test "a letter with no accented form in the other case loses its accent" {
   expect capital('ǰ') == 'J' and small('İ') == 'i'
 }
 
+test "a letter that begins a sentence is a capital, unless it would lose its accent" {
+  var still_small = ""
+  for code in 0..0x2200 {
+    char = Char.of(u32(code)) else panic("surrogates come later")
+    if not is_letter(char) { continue }
+    first = initial(char)
+    expect unicode.nfd("{first}").lower_ascii() == unicode.nfd("{char}").lower_ascii()
+    if not is_capital(first) { still_small.push_char(first) }
+  }
+
+  expect still_small == "ǰẖẗẘẙ"
+}
+
 // A file holds the readings as text, so a character that changed on the way back would be lost.
 test "every letter, in both cases, is read back as it was written" {
   for code in 0..0x2200 {

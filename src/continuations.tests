@@ -71,7 +71,7 @@ fn after_pictures(pictures: Str, solution: Str, limit: Size, extra: Str = "") ->
 }
 
 test "a picture may have added letters before it, if they fit the limit and hide no picture" {
-  (mano, re) = ("CA sedia mano / case di amano", "CA sedia MO re / case di amore")
+  (mano, re) = ("CA sedia mano / Case di amano", "CA sedia MO re / Case di amore")
   expect after_pictures("CA sedia ", "case dia", 4) == [mano, re]
   expect after_pictures("CA sedia ", "case dia", 3) == [mano]
   expect after_pictures("CA sedia ", "case dia", 4, "mo") == [mano]
@@ -109,5 +109,5 @@ test "the starter lists go on from rosa RI oro" {
   lists = WordLists.new([starter_words], [starter_pictures])
   found = listed(puzzle_of("rosa RI oro ", "rosarioro", 4), :picture, lists)
   expect found.size == 50
-  expect found[..2] == ["rosa RI oro mani / rosario romani", "rosa RI oro mano / rosario romano"]
+  expect found[..2] == ["rosa RI oro mani / Rosario romani", "rosa RI oro mano / Rosario romano"]
 }

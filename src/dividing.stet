@@ -17,6 +17,13 @@ pub fn Reading.lower_unpinned(edit self) {
   }
 }
 
+// Begins the phrase with a capital, unless its first word is pinned.
+pub fn Reading.capitalize(edit self) {
+  require @letters.size > 0
+
+  if not @pins.any(pin => pin.start == 0) { @letters[0] = alphabet.initial(@letters[0]) }
+}
+
 // Makes these letters into one word that starts at `start`, and is followed by `gap`.
 pub fn Reading.write_word(edit self, start: Size, word: [Letter], take gap: List<Mark>) {
   require 0 < word.size <= @letters.size - start

@@ -66,6 +66,6 @@ test "the other reading gets its first division, unless that strands a letter" {
 }
 
 test "the pictures can't go over the limit, though they may have unlisted words" {
-  expect after(puzzle_of("mo ", "mo", 1), :picture, "R tè") == "mo R tè / morte"
+  expect after(puzzle_of("mo ", "mo", 1), :picture, "R tè") == "mo R tè / Morte"
   expect after(puzzle_of("mo ", "mo", 0), :picture, "R tè") is none
 }

@@ -45,6 +45,11 @@ fn with_capitals_of(own: Str, spelling: Str) -> Text {
   word
 }
 
+fn with_first_capital(word: Str) -> Text {
+  chars = word.char_list()
+  upper(text_of(chars[..1])) + text_of(chars[1..])
+}
+
 // What a gap has, and what it becomes after a new word of each kind.
 pub table Gap | marks: Str | whole: Str | elided: Str | truncated: Str {
   empty       | ""         | " "        | "'"         | "' "
@@ -241,7 +246,11 @@ fn Model.division(self, spans: [Span]) -> (Score, List<Text>)? {
 
   var texts: List<Text> = [text_of(@current().gaps[0])]
   for span in spans {
-    ways = @written(span, added.has(span))
+    var ways = @written(span, added.has(span))
+    if @side is :solution and span.start == 0 and not @current().pins.has(span) {
+      ways = ways.map(way => with_first_capital(way))
+    }
+
     texts = texts.flat_map(text => ways.map(way => text + way))
   }
 

@@ -125,6 +125,7 @@ fn follow(
     start = piece.end
   }
 
+  if side is :solution { divided.capitalize() }
   divided
 }
 

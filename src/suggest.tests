@@ -16,10 +16,10 @@ test "a solution suggests pictures and added letters" {
 }
 
 test "a picture reading suggests solutions, spelled as the lists have them" {
-  expect suggested(puzzle_of("CA sedia MO re", "casediamore"), :solution)[0] == "case di amore"
-  expect suggested(puzzle_of("L amo re", "lamore"), :solution)[0] == "l'amore"
+  expect suggested(puzzle_of("CA sedia MO re", "casediamore"), :solution)[0] == "Case di amore"
+  expect suggested(puzzle_of("L amo re", "lamore"), :solution)[0] == "L'amore"
   expect suggested(puzzle_of("unpodiromacitta", "unpodiromacitta"), :solution)[0]
-    == "un po' di Roma città"
+    == "Un po' di Roma città"
 }
 
 test "letters that are over the limit are left stranded" {
@@ -41,10 +41,10 @@ test "a pinned word stays, even if it's in no list" {
 test "a pinned word keeps its apostrophe when its neighbors are divided again" {
   (phrase, word, expected) = each(
     ("l'a more", 0, "l'amore"),
-    ("u n po' d i", 2, "un po' di"),
-    ("ro sa 'na ca se", 2, "rosa 'na case"),
-    ("ro sa,'na", 2, "rosa,'na"),
-    ("unpo ’na", 1, "un po' ’na"),
+    ("u n po' d i", 2, "Un po' di"),
+    ("ro sa 'na ca se", 2, "Rosa 'na case"),
+    ("ro sa,'na", 2, "Rosa,'na"),
+    ("unpo ’na", 1, "Un po' ’na"),
   )
 
   var puzzle = puzzle_of(phrase, phrase)
@@ -53,7 +53,7 @@ test "a pinned word keeps its apostrophe when its neighbors are divided again" {
 }
 
 test "a word that stays keeps the marks that open it, though the word before it moves" {
-  (phrase, expected) = each(("ro sa 'un", "rosa 'un"), ("dil «amore»", "di l'«amore»"))
+  (phrase, expected) = each(("ro sa 'un", "Rosa 'un"), ("dil «amore»", "Di l'«amore»"))
   expect suggested(puzzle_of(phrase, phrase), :solution)[0] == expected
 }
 
@@ -89,41 +89,71 @@ fn with_first_word_pinned(solution: Str) -> Puzzle {
   puzzle
 }
 
+// For a phrase that begins with a plain letter, or has its capital already.
+fn as_sentence(phrase: Str) -> Text {
+  phrase.first_bytes(1).upper_ascii() + phrase[phrase.first_bytes(1).size..]
+}
+
 test "a word that's listed with and without an apostrophe is offered both ways" {
   list = "un un' Un' ùn amica po po' di"
   (solution, expected) = each(
-    ("unamica", "un amica | un'amica"),
-    ("podi", "po di | po' di"),
-    ("dipo", "di po | di po'"),
+    ("unamica", "Un amica | Un'amica"),
+    ("podi", "Po di | Po' di"),
+    ("dipo", "Di po | Di po'"),
     ("UN amica", "UN amica | UN'amica"),
     ("Un’amica", "Un’amica | Un amica"),
-    ("po di", "po di | po' di"),
-    ("po'di", "po'di | po di"),
+    ("po di", "Po di | Po' di"),
+    ("po'di", "Po'di | Po di"),
   )
 
   expect suggested_from(list, with_solution(solution)).join(" | ") == expected
 }
 
 test "an apostrophe isn't offered where it can't stand, or for a pinned word" {
-  expect suggested_from("un un' amica", with_solution("uncane")) == ["un cane"]
+  expect suggested_from("un un' amica", with_solution("uncane")) == ["Un cane"]
   expect suggested_from("un un' amica", with_first_word_pinned("un amica")) == ["un amica"]
 }
 
 test "a word that stays keeps any other punctuation, and is left alone if it's listed one way" {
   solution = each("un, amica", "un  amica", "un' amica", "un'«amica»", "di po ", "l amica", "di'po")
-  expect suggested_from("un un' amica po po' di l'", with_solution(solution)) == [solution]
+  expect suggested_from("un un' amica po po' di l'", with_solution(solution))
+    == [as_sentence(solution)]
 }
 
 test "a word that stays is given its accent, if it's listed only with one" {
   list = "però pero città papa"
   expect suggested_from(list, with_solution("Citta, pero papà"))[0] == "Città, pero papà"
   expect suggested_from(list, with_first_word_pinned("Citta, pero papà"))[0] == "Citta, pero papà"
-  expect suggested(puzzle_of("CIT tà", "citta"), :solution)[0] == "città"
+  expect suggested(puzzle_of("CIT tà", "citta"), :solution)[0] == "Città"
   expect suggested(puzzle_of("caffe", "caffe"), :picture)[0] == "caffè"
 }
 
 test "a supplied accent leaves the writer's capitals, and never replaces one of hers" {
   (solution, expected) =
     each(("«CITTA»", "«CITTÀ»"), ("perche", "perché"), ("perchè", "perchè"), ("cìtta", "cìtta"))
-  expect suggested_from("città Perché perchè", with_solution(solution)) == [expected]
+  expect suggested_from("la città Perché perchè", with_solution("La {solution}"))
+    == ["La {expected}"]
+  expect suggested_from("città Perché perchè", with_solution(solution)) == [as_sentence(expected)]
+}
+
+test "a solution's first letter is a capital, after any marks, stranded or not, with its accent" {
+  (solution, expected) = each(
+    ("«casediamore»", "«Case di amore»"),
+    (" ...'na case", " ...'Na case"),
+    ("xyroma", "Xy Roma"),
+    ("erara", "È rara"),
+    ("é rara", "É rara"),
+    ("ǰ rara", "ǰ rara"),
+    ("İ rara", "İ rara"),
+    ("ipod", "Ipod"),
+    ("ip od", "IPod"),
+    ("cASE. di", "CASE. di"),
+  )
+
+  expect suggested_from("case di amore Roma è rara iPod", with_solution(solution))[0] == expected
+}
+
+test "a pinned first word is given no capital, and nor is the word after it" {
+  expect suggested_from("case di amore", with_first_word_pinned("case diamore"))
+    == ["case di amore"]
 }

@@ -80,7 +80,7 @@ test "the totals count stranded letters in both readings, and added letters agai
 test "Enter puts the selected suggestion in the other reading" {
   expect readings_after("Rosario romano\r") == ("rosa RI oro mano", "Rosario romano")
   expect readings_after("Rosario romano{down}\r") == ("rosa rio RO mano", "Rosario romano")
-  expect readings_after("\tL amo re\r") == ("L amo re", "l'amore")
+  expect readings_after("\tL amo re\r") == ("L amo re", "L'amore")
   expect readings_after("\r") == ("", "")
 }
 
@@ -94,12 +94,12 @@ test "un amica and un'amica are both offered, before and after one is used" {
   var desk = Desk.new()
   desk.editor = Editor.new(Puzzle.new(), WordLists.new(["un un' amica"], ["cane"]))
   before = desk.press("unamica\t").text()
-  expect before.contains("un amica") and before.contains("un'amica")
+  expect before.contains("Un amica") and before.contains("Un'amica")
 
   after = desk.press("{down}\r").text()
-  expect after.contains("Rebus (2'5)") and after.contains("un amica")
+  expect after.contains("Rebus (2'5)") and after.contains("Un amica")
   expect after.count("✓") == 1
-    and after.lines().any(line => line.contains("✓") and line.contains("un'amica"))
+    and after.lines().any(line => line.contains("✓") and line.contains("Un'amica"))
 }
 
 test "the suggestions follow the limit and the pins" {
@@ -199,7 +199,7 @@ test "a continuation's row has both readings, the shared breaks and the added le
   var desk = amore_desk("amo re", "Amore ", 1)
   expect selected_row(desk.press("{switch_list}{down}{down}")) == "Amore morte amo remo R tè 0 1"
   expect selected_row(desk.press(down)) == "Amore amore amo re amo re 1 0"
-  expect selected_row(desk.press("\t ")) == "amo re mento amore mento 1 0"
+  expect selected_row(desk.press("\t ")) == "amo re mento Amore mento 1 0"
 }
 
 test "a continuation changes nothing until it's used, and is undone in one step" {
