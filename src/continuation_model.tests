@@ -126,6 +126,10 @@ fn check_against_model(puzzle: Puzzle, entries: [Entry]) {
         expect allowed.has(one) and found.count(other => other == one) == 1
         expect one.reading(side).text().starts_with(puzzle.reading(side).text())
         expect one.picture.pins == puzzle.picture.pins and one.solution.pins == puzzle.solution.pins
+
+        (was, now) = ("{puzzle.solution.letters[0]}", "{one.solution.letters[0]}")
+        is_hers = side is :solution or puzzle.solution.pins.any(pin => pin.start == 0)
+        expect now == if is_hers { was } else { upper(now) }
       }
 
       expect found.map(one => order_of(one))

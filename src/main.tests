@@ -133,3 +133,13 @@ test "--print writes the puzzle as text, and needs no terminal" {
   expect Stdout.out
     == "Rebus (1'5)\nPictures: L amo re\nSolution: L'amore\nDrawing notes:\n  A hook.\n  A king.\n"
 }
+
+test "opening, saving and --print add no capital" {
+  file = `{"pictures":"CA sedia MO re","solution":"case di amore","added_limit":4}`
+  Fs.files["p.json"] = copy file.bytes
+  expect run_with("\t{save}{quit}") == 0 and saved_file().contains(`"solution": "case di amore"`)
+
+  Env.arguments = ["p.json", "--print"]
+  expect main() == 0
+  expect Stdout.out.ends_with("Rebus (4 2 5)\nPictures: CA sedia MO re\nSolution: case di amore\n")
+}

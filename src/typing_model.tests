@@ -234,6 +234,11 @@ fn check_pins_stay(was: Reading, now: Reading) {
 }
 
 fn check_enter(before: Editor, after: Editor) {
+  solution = after.puzzle().solution
+  if before.side() is :picture and before.board.count() > 0 {
+    expect is_capital(solution.letters[0]) or solution.pins.any(pin => pin.start == 0)
+  }
+
   match before.board.suggestions {
     :divisions(offered) => check_division(offered, before, after)
     :continuations(offered) => check_continuation(offered, before, after)
