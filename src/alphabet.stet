@@ -75,8 +75,16 @@ pub fn capital(letter: Letter) -> Letter {
 
 // The letter as it begins a sentence. One such as ǰ stays small, since no capital has its accent.
 pub fn initial(letter: Letter) -> Letter {
+  claim plain(result) == plain(letter) and is_initial(result)
+  claim result == letter or (is_capital(result) and small(result) == letter)
+
   upper = capital(letter)
   if small(upper) == letter { upper } else { letter }
+}
+
+// Whether this is a capital, or would lose its accent as one.
+pub spec fn is_initial(letter: Letter) -> Bool {
+  is_capital(letter) or small(capital(letter)) != letter
 }
 
 pub fn in_case_of(letter: Letter, model: Letter) -> Letter {

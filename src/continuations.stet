@@ -41,7 +41,7 @@ pub fn continuations(
   count: Size,
 ) -> List<Puzzle> {
   // **Only more.** What she typed stays, and so do her pins. The added letters are within the
-  // limit.
+  // limit, and if she's in the pictures, the solution begins as a sentence does.
   claim every longer in result { continues(longer, puzzle, side) }
 
   // **Nothing stranded** in the other reading.

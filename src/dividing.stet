@@ -20,8 +20,18 @@ pub fn Reading.lower_unpinned(edit self) {
 // Begins the phrase with a capital, unless its first word is pinned.
 pub fn Reading.capitalize(edit self) {
   require @letters.size > 0
+  claim @begins_as_sentence()
+  claim @plain_letters() == (old self).plain_letters() and @keeps_pins_of(old self)
+
+  // **Only the capital.** No other letter changes, and no accent, space or mark.
+  claim @letters[1..] == (old @letters)[1..] and @gaps == old @gaps
+  claim @letters[0] == (old @letters)[0] or alphabet.small(@letters[0]) == (old @letters)[0]
 
   if not @pins.any(pin => pin.start == 0) { @letters[0] = alphabet.initial(@letters[0]) }
+}
+
+pub spec fn Reading.begins_as_sentence(self) -> Bool {
+  @letters.size > 0 and (alphabet.is_initial(@letters[0]) or any pin in @pins { pin.start == 0 })
 }
 
 // Makes these letters into one word that starts at `start`, and is followed by `gap`.

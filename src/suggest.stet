@@ -16,6 +16,7 @@ pub spec fn obeys_rules(suggestion: Reading, puzzle: Puzzle, side: Side) -> Bool
   suggestion.plain_letters() == puzzle.reading(side).plain_letters()
     and suggestion.keeps_pins_of(puzzle.reading(side))
     and (side is :solution or capitals(suggestion.letters) <= puzzle.added_limit)
+    and (side is :picture or suggestion.begins_as_sentence())
 }
 
 // Whether no suggestion for this side of the puzzle comes after a worse one.
@@ -42,7 +43,8 @@ pub fn suggestions(puzzle: Puzzle, side: Side, lists: WordLists, count: Size) ->
   // **Always an offer.** The rules below can't be kept by suggesting nothing.
   claim (result.size > 0) == can_suggest(puzzle, side) and result.size <= count
 
-  // **Pins and the limit.** No suggestion disturbs a pinned word or adds too many letters.
+  // **Pins, the limit and the capital.** No suggestion disturbs a pinned word or adds too many
+  // letters, and a solution begins as a sentence does.
   claim every suggestion in result { obeys_rules(suggestion, puzzle, side) }
 
   // **Ranking.** Fewest stranded letters come first, then fewest shared breaks.
@@ -91,6 +93,7 @@ fn follow(
 
   claim result.plain_letters() == base.plain_letters() and result.keeps_pins_of(base)
   claim side is :solution or capitals(result.letters) <= capitals(base.letters) + room
+  claim side is :picture or result.begins_as_sentence()
   claim tally_of(result, side, other, lexicon)
     == progress(route, all_pieces, other, room).tally
       .plus(Tally { added: if side is :picture { capitals(base.letters) } else { 0 } })
@@ -125,7 +128,12 @@ fn follow(
     start = piece.end
   }
 
-  if side is :solution { divided.capitalize() }
+  if side is :solution {
+    spec before = divided
+    divided.capitalize()
+    proof earlier_words_tally_alike(start, before, divided, side, other, lexicon)
+  }
+
   divided
 }
 

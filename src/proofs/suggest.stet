@@ -1,7 +1,8 @@
 // Why a suggestion scores what its route did.
 part of suggest
 
-// Changing the later words of a reading doesn't change what the earlier ones add up to.
+// Changing the later words of a reading doesn't change what the earlier ones add up to. Nor does
+// changing a solution's capitals.
 proof fn earlier_words_tally_alike(
   end: Int,
   before: Reading,
@@ -13,7 +14,8 @@ proof fn earlier_words_tally_alike(
   require after.plain_letters() == before.plain_letters() and after.pins == before.pins
   require 0 <= end <= before.letters.size
   require every at in 0..end {
-    after.letters[at] == before.letters[at] and after.gaps[at] == before.gaps[at]
+    (side is :solution or after.letters[at] == before.letters[at])
+      and after.gaps[at] == before.gaps[at]
   }
 
   decreases end
