@@ -41,14 +41,20 @@ try:
     press("raise the limit", "\x1b[5~", "limit 5")
     press("use a suggestion", "\r\x13", "Saved.")
     press("switch readings", "\t", "for the solution")
+    with open("p.json") as file:
+        saved = json.load(file)
+    press("use a solution", "\r\x13", "Saved.")
     os.write(terminal, b"\x11")
     assert child.wait(50) == 0
 finally:
     child.kill()
 
-with open("p.json") as file:
-    saved = json.load(file)
 assert saved["solution"] == " ".join(phrase)
 assert saved["pictures"].replace(" ", "").lower() == "".join(phrase)
 assert " " in saved["pictures"] and sum(map(str.isupper, saved["pictures"])) <= 5
 assert saved["word_lengths"] == "(" + " ".join(str(len(word)) for word in phrase) + ")"
+
+with open("p.json") as file:
+    divided = json.load(file)
+assert divided["solution"].replace(" ", "") == "".join(phrase).capitalize()
+assert divided["pictures"] == saved["pictures"]
