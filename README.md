@@ -49,6 +49,10 @@ and a space, and press Ctrl-N to find "Amore momento", drawn as "amo remo mento"
 come with one or two added letters. Continuations are ranked by fewest shared breaks, added letters
 and words in the solution, then by most letters, and then alphabetically.
 
+A suggested solution begins with a capital, which keeps its accent, as in "È rara". There's none if
+you've pinned its first word, or if you're continuing the solution itself, since what you typed
+there stays as it was. Typing, opening, saving and `--print` add no capital.
+
 If the editor ends with a puzzle that it failed to save, as when another program has changed or
 deleted the file, it writes the puzzle to `rosario.json.rescue`. If that name is taken, it uses the
 first free one of `.rescue2`, `.rescue3` and so on. That's an ordinary puzzle file, which the editor
@@ -70,6 +74,7 @@ names in its last message and never removes. When you open rosario.json, it tell
 - A continuation changes the other reading just as typing it and using the first division would. So
   unless it's pinned, that reading's last word is spelled afresh from the lists, and punctuation
   after it moves to the new end.
+- A solution that begins with ǰ, ẖ, ẗ, ẘ or ẙ gets no capital, since it would lose its accent.
 
 ## What's proved
 - Both readings always have the same letters in the same order, ignoring accents, case and
@@ -87,6 +92,10 @@ names in its last message and never removes. When you open rosario.json, it tell
   capitals. The limit and the notes don't change.
 - No continuation strands a letter in the other reading, or leaves more added letters than the
   limit. These two rules are checked on each continuation before it's listed.
+- Every division of the solution, and the solution of every continuation of the pictures, begins
+  with a capital, unless its first word is pinned or that letter has no capital with its accent. The
+  step that gives the capital changes no other letter, and no accent, space or mark. Using a
+  division leaves the other reading as it was.
 - The word lengths, such as `(1'5 2 4)`, are those of the solution as it's written, with an
   apostrophe just where there's one and no space between two words.
 - Only saving and rescuing write a file. Saving does so only by a library call that refuses if the
@@ -98,7 +107,7 @@ names in its last message and never removes. When you open rosario.json, it tell
 
 ## What's only tested
 - What those proofs share with the code: which characters are letters and capitals, which letter is
-  under each accent, and what counts as one whole word.
+  under each accent, which capital goes with each small letter, and what counts as one whole word.
 - Reading the word lists, and which of them each reading uses. The ranking's proof takes the words
   as given.
 - That the divisions are the best 50 of all divisions, with none missing or repeated, and how
@@ -109,8 +118,8 @@ names in its last message and never removes. When you open rosario.json, it tell
   They're compared with a slow model that types every word that could come next. Also that a pinned
   word in the other reading keeps its apostrophe through a continuation.
 - What each key does: where a character and the cursor go, how pins and apostrophes follow an edit,
-  that Enter uses the selected suggestion, and what undo and redo bring back. Generated keys are
-  checked against a model.
+  that Enter gives what the selected row showed, and what undo and redo bring back. Generated keys
+  are checked against a model.
 - That the screen, the file and `--print` show the puzzle, its suggestions and its word lengths
   faithfully.
 - That a saved puzzle opens as it was left, even after disk faults or a power cut, and that the
