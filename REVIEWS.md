@@ -1,0 +1,72 @@
+# Reviews
+
+## 2027-01-09, at 8b9b99e
+
+Tried on the built program, in a terminal: pins beside new words, quotes, apostrophes, accents and
+the capital, odd drawing notes, undo and redo, files that are cut short, replaced or reached through
+a link, signals, and four sets of lists of 100,000 words and 5,000 pictures, where no single key
+took over 0.5 s. About 7,400 sessions of random keys, on random lists and screens of several sizes,
+gave no panic, no readings that differ and no wrong word lengths.
+
+### Bugs, worst first
+
+**1. Unsaved work is lost if the terminal closes while the editor is behind with the keys.**
+- Input: the "usual" lists of test/continuing.py, with 100,000 words and 5,000 pictures. In a new
+  puzzle, press Tab, type the pictures `rosa RI oro ` with the last space, and press Ctrl-N. Tab to
+  the notes and paste 120 characters. Hold Backspace for 3 s, at 30 keys a second. Each key takes
+  0.14 s, so the screen freezes, and would catch up after about 8 s more. Wait 1 s, and close the
+  terminal or send SIGTERM.
+- Right: the puzzle is saved. NOTES.md says that if the terminal closes or a signal stops the
+  program, changes are "saved if they can be", and the folder was writable. After a failed save,
+  rule 7 asks for a rescue file.
+- Seen: the program ends 5 s later with no puzzle file, no rescue file and no puzzle printed, in 7
+  runs of 7. After SIGTERM it says only "stopped: the grace period after a signal ran out". A puzzle
+  that was saved earlier loses everything since that save. If another program has changed the file
+  and Ctrl-S has failed, no rescue file is written either.
+- It depends on the moment: with other timings, some runs did save. The same keys lose nothing with
+  the starter lists, or without Ctrl-N. One slow key is enough too, as with Ctrl-N on README.md's
+  2,800 letters and limit of 2,800.
+
+**2. Beside a pinned word, a suggested word lacks its listed apostrophe or capital.** These use the
+starter lists. She never typed the new word, or the space beside it, in the solution.
+
+| In the solution | Then, in the pictures | Right | Offered |
+|-|-|-|-|
+| type `amore`, Ctrl-P | Home, type `L` | "L'amore" (1'5) | only "L amore" (1 5) |
+| type `Un`, Ctrl-P | type `PO` | "Un po'" | "Un po", ticked |
+| type `Caro`, Ctrl-P | type ` MA rio` | "Caro Mario" | "Caro mario", ticked |
+| type `L'`, Left, Ctrl-P | End, type ` amo re` | "L'amore" (1'5) | "L' amore" (1 5), ticked |
+
+- The lists have only `l'`, `po'` and `Mario`, and with no pin each right answer is offered. The
+  ticket says that a name such as "Roma" keeps its capital anywhere. With the pin, the right answer
+  is in no row, and the wrong one shows no stranded letter. In the first and last cases, the puzzle
+  is saved with lengths that hide the elision from the solver.
+- Continuations do the same. With the words `caro Mario`, the pictures `caro rio` and "Caro" pinned,
+  continuing the pictures "caro " gives "Caro mario". With "L'" pinned, it gives "L' agnello".
+
+**3. A suggestion drops a closing single quote.**
+- Input: the solution `‘casediamore’`, or `'casediamore'`, with the starter lists. Press Tab.
+- Right: "‘Case di amore’", as the ticket's case 3 gives "«Case di amore»". NOTES.md drops
+  punctuation only at a break that's removed.
+- Seen: "‘Case di amore", with the quote opened and never closed.
+- Continuations do the same. With the lists and pictures of the ticket's case 8, "‘Amore’" goes on
+  to "‘Amore mite", though README.md says that the punctuation moves to the new end.
+
+**4. A continuation takes the punctuation away from a pinned last word.**
+- Input: the lists of case 8, and the solution "«Amore»" with its word pinned. Continue the pictures
+  "amo re " with "MI tè".
+- Right: "«Amore» mite". README.md's Limits say that the punctuation moves "unless it's pinned".
+- Seen: "«Amore mite»". In the same way, a pinned "Amore," goes on to "Amore maschera,".
+
+### For the owner to decide
+Each follows a rule or a limit that's written down, but could hurt.
+- **Should going on from the pictures keep the accent of the solution's last word?** With `e` and `è`
+  both listed, as in the starter lists, "Amore è" goes on to "Amore e vero". That changes the
+  meaning, and "Amore è vero" isn't offered unless she pins the word.
+- **Should an apostrophe that stands for an accent be replaced by it?** "Citta' antica" is offered as
+  "Città' antica", with both.
+- **Should the suggested capital go when its word is no longer first?** Use "Case di amore", and type
+  "Le " before it. The suggestions are then "Le Case di amore" and the like.
+- **Should a puzzle whose folder doesn't exist be refused at the start?** With a slip such as
+  `no/p.json`, the editor opens as usual. Neither a save nor a rescue can then succeed, so the work
+  is only printed, and is lost if the terminal closes.
