@@ -79,31 +79,41 @@ names in its last message and never removes. When you open rosario.json, it tell
 ## What's proved
 - Both readings always have the same letters in the same order, ignoring accents, case and
   punctuation, whether the puzzle was typed, changed by a suggestion or read from a file.
-- Every division on offer keeps each pinned word whole and in its place, with its accents and
-  capitals. The marks after it stay as they were, as in `l'` and `po'`, and so do those that open it,
-  as in `'na`. It's never given an apostrophe of its own.
+- The word lengths, such as `(1'5 2 4)`, are those of the solution as it's written. Two are joined
+  by an apostrophe exactly where their words have an apostrophe and no space between them.
 - No suggested picture reading has more added letters than the limit.
-- There's at least one division, unless the puzzle has no letters, or it's for a picture reading
-  whose pinned added letters are over the limit. The search never meets a dead end.
-- No division comes after a worse one, by stranded letters, then shared breaks, added letters and
-  words. Those four are counted in the suggested reading itself, as are the totals for the screen.
-- A continuation only adds to the end of the reading that you're in: every letter and mark there
-  stays as it was. In both readings the same words are pinned, whole and with the same accents and
-  capitals. The limit and the notes don't change.
-- No continuation strands a letter in the other reading, or leaves more added letters than the
-  limit. These two rules are checked on each continuation before it's listed.
-- Every division of the solution, and the solution of every continuation of the pictures, begins
-  with a capital, unless its first word is pinned or that letter has no capital with its accent. The
-  step that gives the capital changes no other letter, and no accent, space or mark. Using a
-  division leaves the other reading as it was.
-- The word lengths, such as `(1'5 2 4)`, are those of the solution as it's written, with an
-  apostrophe just where there's one and no space between two words.
-- Only saving and rescuing write a file. Saving does so only by a library call that refuses if the
-  file's contents aren't those that the editor expects. That call can miss another program's write
-  in the instant between its check and its own write.
-- Rescuing writes only by a library call that refuses a name that's taken, and a rescue that
-  succeeds has written the puzzle to the file that it reports. On a disk that has neither hard links
-  nor a rename that refuses, that call can miss a file that's made in the same instant.
+- Every suggested solution begins with a capital, unless its first word is pinned, you're continuing
+  the solution itself, or the letter would lose its accent. Adding the capital changes nothing else.
+
+Divisions:
+- At least one is offered, unless the puzzle has no letters, or you're dividing the pictures and
+  their pinned added letters are over the limit.
+- Each keeps your pinned words whole and in place, with their accents and capitals. The marks that
+  follow or open a pinned word stay, as in `l'`, `po'` and `'na`, and it gains no apostrophe.
+- None comes after a worse one, by stranded letters, then shared breaks, added letters and words.
+  The counts for the screen are worked out correctly too.
+- Using one leaves the reading that you're in as it was.
+
+Continuations:
+- Each only adds to the end of the reading that you're in: every letter and mark there stays as it
+  was. The limit and the notes don't change.
+- In both readings the same words stay pinned, whole and with the same accents and capitals. In the
+  other reading, the punctuation after a pinned last word can move.
+- None strands a letter in the other reading. This and the limit on added letters are checked on
+  each continuation before it's listed.
+
+Files:
+- Only saving and rescuing write a file.
+- Saving refuses a file that doesn't hold what the editor expects. It can miss another program's
+  write in the instant between its check and its own write.
+- Rescuing refuses a name that's taken, and if it succeeds, the puzzle is in the file that it names.
+  On some disks, such as shared folders, it can miss a file that's made in the same instant.
+
+Two things aren't proved, and REVIEWS.md has cases where each goes wrong:
+- That a suggestion's unpinned words are spelled and punctuated well. A word counts as listed by its
+  letters, so "L amore" strands nothing, though it lacks its apostrophe.
+- That your work is saved or rescued when the terminal closes or a signal stops the editor. It can
+  be lost if the editor is still busy with earlier keys.
 
 ## What's only tested
 - What those proofs share with the code: which characters are letters and capitals, which letter is
@@ -124,8 +134,8 @@ names in its last message and never removes. When you open rosario.json, it tell
   faithfully.
 - That a saved puzzle opens as it was left, even after disk faults or a power cut, and that the
   editor expects the right contents, so that it doesn't write over another program's change.
-- That every way of ending after a failed save leads to a rescue, which name the file gets, that it
-  opens as it was left, and the messages about it. test/rescue.py closes a real terminal.
+- That ending after a failed save leads to a rescue, which name the file gets, that it opens as it
+  was left, and the messages about it. test/rescue.py closes a real terminal, on an idle editor.
 
 ## What's checked as it runs
 The proofs are about calls that return. Indexes and sums are checked at run time, as are the
