@@ -147,7 +147,8 @@ phrase of 2,800 letters. test/large.py runs that case. The search takes time and
 letter times the limit on added letters, so with a limit of 2,800 that phrase needs 0.6 s and 600 MB.
 It's also slow on tens of thousands of letters in a row that have no listed word.
 
-With 100,000 words, 5,000 pictures, 60 letters and a limit of 8, continuations take under 0.1 s a
-key, or 0.3 s if the lists give every one of them a division. test/continuing.py runs both cases.
-With a million words and 2,800 letters, Ctrl-N takes 0.7 s and later keys 0.3 s. Each of the 50 that
-are listed needs its own search for a division, so with a limit of 2,800 as well, a key takes 20 s.
+With 100,000 words, 5,000 pictures, 60 letters and a limit of 8, continuations take under 0.2 s a
+key, or 0.5 s if the lists give every one of them a division. test/continuing.py runs both cases.
+With a million words and 2,800 letters, Ctrl-N takes 1.2 s and later keys up to 1 s. Each of the 50
+that are listed needs its own search for a division, so with a limit of 2,800 as well, a key takes
+20 s or more.

@@ -123,11 +123,10 @@ fn best_choices(
   count: Size,
 ) -> List<Choice> {
   var best = List<Choice>()
-  for word_letters in lexicon.plain_words() {
-    missing = word_letters.strip_prefix(joint.begun) else continue
-    first = missing.first() else continue
+  for word_letters in words_after(joint.begun, lexicon) {
+    missing = word_letters[joint.begun.size..]
     tail = Tail.of(missing, other_words)
-    for stem in stems[first - 'a'] {
+    for stem in stems[missing[0] - 'a'] {
       score = stem.front.score_with(tail) else continue
       rank = Rank {
         shared_breaks: score.shared_breaks,
@@ -148,4 +147,13 @@ fn best_choices(
   }
 
   best
+}
+
+// Returns the plain words that begin with these letters and have more. Those with the same next
+// letter are together, so that its stems stay in the processor's cache. All the stems wouldn't fit.
+fn words_after(begun: [u8], lexicon: Lexicon) -> List<[u8]> {
+  var words = lexicon.plain_words()
+  words.retain(word => word.size > begun.size and word.starts_with(begun))
+  words.sort_by_int(word => word[begun.size])
+  words
 }
