@@ -66,11 +66,12 @@ class Editor:
             self.watch(0.05)
 
     # SIGHUP stands for closing the terminal.
-    def stop(self, how):
+    def stop(self, how, unread_seconds=0):
         if how == signal.SIGHUP:
             os.close(self.terminal)
         else:
             self.child.send_signal(how)
+            time.sleep(unread_seconds)
             try:
                 self.watch(20)
             except OSError:
@@ -118,7 +119,55 @@ def slow_keys(folder, how, word_list, is_changed):
     assert not is_changed or editor.file.read_text() == "theirs"
 
 
+# Each of these keeps the editor busy for far longer than it's given to stop. None of their keys
+# changes the notes, so those have to be kept whichever keys are dropped.
+def finding_continuations(editor):
+    editor.type("\x0e")
+
+
+def finding_divisions(editor):
+    editor.type("\x1b[Z\x1b[H" + pasted("rosa " * 600) + "\x1b[5~" * 500)
+
+
+def typing_a_paste(editor):
+    editor.type("\x1b[H" + pasted("rosa " * 500_000))
+
+
+def drawing(editor):
+    editor.press(pasted("rosa " * 20_000), "rosa rosa")
+    editor.type("\x01\x05" * 1_500)
+
+
+def many_quick_keys(editor):
+    editor.type(pasted("rosa " * 1_000) + "\x1a\x12" * 1_500)
+
+
+def waiting_for_the_terminal(editor):
+    for _ in range(200):
+        editor.type("\x0c")
+        time.sleep(0.005)
+
+
+def busy_with(folder, how, activity, is_changed):
+    options = ["-w", dictionary, "-p", dictionary] if activity is finding_continuations else []
+    with Editor(folder, *options) as editor:
+        editor.press("", "Solution")
+        editor.press("\t\tA rose\x1b[Zrosa RI moro ", "rosa RI moro ")
+        if is_changed:
+            editor.file.write_text("theirs")
+        activity(editor)
+        time.sleep(0.5)
+        editor.stop(how, unread_seconds=6 if activity is waiting_for_the_terminal else 0)
+    puzzle = puzzle_in(folder / "p.json.rescue" if is_changed else editor.file)
+    assert puzzle["notes"] == "A rose" and "rosa RI moro" in puzzle["pictures"]
+    assert not is_changed or editor.file.read_text() == "theirs"
+
+
 cases = []
+for activity in [finding_continuations, finding_divisions, typing_a_paste, drawing,
+                 many_quick_keys, waiting_for_the_terminal]:
+    for how in [signal.SIGHUP, signal.SIGTERM, signal.SIGINT]:
+        cases.append((busy_with, how, activity, rng.random() < 0.5))
 for how in [signal.SIGHUP, signal.SIGTERM]:
     cases.append((holding_backspace, how))
     cases.append((slow_keys, how, words, False))
@@ -133,7 +182,7 @@ def passes(number):
     try:
         check(folder, *arguments)
     except AssertionError as failure:
-        print(f"{check.__name__}{arguments}: {failure!r}")
+        print(*(getattr(part, "__name__", repr(part)) for part in cases[number]), repr(failure))
         return False
     return True
 
