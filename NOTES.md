@@ -18,6 +18,7 @@
 11. No continuation strands a letter in the other reading.
 12. Enter gives me just the solution that the row showed.
 13. The capital that begins a suggested solution changes no other letter, no accent, no word length and nothing in the picture reading.
+14. However busy the editor is when the terminal closes or a signal stops it, what I've seen of my puzzle is saved or rescued, if a file can be written.
 
 ## Other rules
 Typing
@@ -70,7 +71,7 @@ Continuations
 - With 100,000 words, 5,000 pictures, 60 letters and a limit of 8, every key is answered within a second.
 
 Saving
-- Ctrl-Q and Ctrl-C ask before leaving unsaved changes. If the terminal closes or a signal stops the program, they're saved if they can be.
+- Ctrl-Q and Ctrl-C ask before leaving unsaved changes. If the terminal closes or a signal stops the program, they're saved if they can be, and the keys that the screen hasn't shown yet may be dropped.
 - A file that another program has changed isn't replaced, and one that it has deleted isn't made again. After any failed save, the puzzle counts as unsaved until a save succeeds. If none does, it's rescued as it stands and printed on quitting, even if the writer chooses not to save, and the exit code is 1.
 - Besides the puzzle, the program may write only files with `.rescue` in their names, in the working folder and up to 16 folders from the root. If a puzzle's rescue file would be elsewhere, there's a warning on opening.
 - On opening, only `PUZZLE.rescue` is looked for, and not the numbered ones. It's mentioned even if the puzzle's own file can't be opened, but not by `--print`.

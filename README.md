@@ -53,6 +53,9 @@ A suggested solution begins with a capital, which keeps its accent, as in "È ra
 you've pinned its first word, or if you're continuing the solution itself, since what you typed
 there stays as it was. Typing, opening, saving and `--print` add no capital.
 
+If the terminal closes or a signal stops the editor, it saves your puzzle, however busy it is. Keys
+that the screen hasn't shown yet may be dropped.
+
 If the editor ends with a puzzle that it failed to save, as when another program has changed or
 deleted the file, it writes the puzzle to `rosario.json.rescue`. If that name is taken, it uses the
 first free one of `.rescue2`, `.rescue3` and so on. That's an ordinary puzzle file, which the editor
@@ -109,11 +112,9 @@ Files:
 - Rescuing refuses a name that's taken, and if it succeeds, the puzzle is in the file that it names.
   On some disks, such as shared folders, it can miss a file that's made in the same instant.
 
-Two things aren't proved, and REVIEWS.md has cases where each goes wrong:
+One thing isn't proved, and REVIEWS.md has cases where it goes wrong:
 - That a suggestion's unpinned words are spelled and punctuated well. A word counts as listed by its
   letters, so "L amore" strands nothing, though it lacks its apostrophe.
-- That your work is saved or rescued when the terminal closes or a signal stops the editor. It can
-  be lost if the editor is still busy with earlier keys.
 
 ## What's only tested
 - What those proofs share with the code: which characters are letters and capitals, which letter is
@@ -135,7 +136,9 @@ Two things aren't proved, and REVIEWS.md has cases where each goes wrong:
 - That a saved puzzle opens as it was left, even after disk faults or a power cut, and that the
   editor expects the right contents, so that it doesn't write over another program's change.
 - That ending after a failed save leads to a rescue, which name the file gets, that it opens as it
-  was left, and the messages about it. test/rescue.py closes a real terminal, on an idle editor.
+  was left, and the messages about it. test/rescue.py closes a real terminal.
+- That what the screen has shown is saved or rescued when the terminal closes or a signal stops the
+  editor. test/busy.py does both while it's searching, typing, drawing or waiting for the terminal.
 
 ## What's checked as it runs
 The proofs are about calls that return. Indexes and sums are checked at run time, as are the

@@ -31,7 +31,5 @@ pub fn Desk.new(columns: Int = 80, rows: Int = 24, puzzle: Puzzle = Puzzle.new()
 
 pub fn Desk.press(edit self, keys: Str) -> Frame {
   @session.send_keys(keys)
-  @session.render((edit provider) => with ui.View = edit provider {
-    view.show(edit @editor, _ => {})
-  })
+  @session.render((edit provider) => view.run_pass(edit @editor, edit provider, _ => {}))
 }

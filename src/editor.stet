@@ -10,19 +10,21 @@ import ./trie { Trie }
 // A puzzle as it was, and where the cursor stood.
 data Version { puzzle: Puzzle, side: Side, cursor: Place }
 
+type History = Frozen<List<Frozen<Version>>>
+
 // Which suggestions are listed. Only continuations need the lists as tries, so those aren't built
 // until she asks for them.
 type Listing = divisions | continuations(words: Frozen<Trie>, pictures: Frozen<Trie>)
 
-// The whole editor is copied at each key, so its large parts are Frozen.
+// The whole editor is copied several times at each key, so its large parts are Frozen.
 pub type Editor {
   lists: Frozen<WordLists>,
   listing: Listing = :divisions,
   // Its target is the reading that isn't being typed in.
   pub readonly board: Frozen<Board>,
   pub readonly cursor: Place,
-  past: List<Frozen<Version>> = [],
-  undone: List<Frozen<Version>> = [],
+  past: History = Frozen.of([]),
+  undone: History = Frozen.of([]),
   // The puzzle as it is in its file, or none if that isn't known.
   saved: Frozen<Puzzle>?,
   pub is_confirming_quit: Bool = false,
@@ -99,8 +101,8 @@ pub fn Editor.switch_listing(edit self) {
 // Every change that the writer makes to the puzzle ends here.
 fn Editor.change_to(edit self, take puzzle: Puzzle) {
   if puzzle == @puzzle() { return }
-  @past.push(@version())
-  @undone.clear()
+  push(edit @past, @version())
+  @undone = Frozen.of([])
   @show(puzzle, @side())
 }
 
@@ -108,15 +110,21 @@ fn Editor.version(self) -> Frozen<Version> {
   Frozen.of(Version { puzzle: @puzzle(), side: @side(), cursor: @cursor })
 }
 
+fn push(edit history: History, take version: Frozen<Version>) {
+  history.edit_value(versions => versions.push(version))
+}
+
+fn pop(edit history: History) -> Frozen<Version>? { history.edit_value(versions => versions.pop()) }
+
 pub fn Editor.undo(edit self) {
-  version = @past.pop() else return
-  @undone.push(@version())
+  version = pop(edit @past) else return
+  push(edit @undone, @version())
   @restore(version.value)
 }
 
 pub fn Editor.redo(edit self) {
-  version = @undone.pop() else return
-  @past.push(@version())
+  version = pop(edit @undone) else return
+  push(edit @past, @version())
   @restore(version.value)
 }
 

@@ -1,4 +1,5 @@
 // What the screen shows, and what each key does.
+import cores
 import io
 import extra/term_ui as ui
 import extra/tui { Style }
@@ -12,7 +13,35 @@ const label_width = 10
 
 const warning_style = Style { color: :red, bold: true }
 
-pub fn show(edit editor: Editor, save: fn(Puzzle) fails io.Error) {
+// What a key has asked for that needs a file.
+type Request = nothing | save | save_and_quit
+
+// Runs the view once. Any part of it can be slow, so all but saving is on a helper thread, where a
+// signal stops it at once. That leaves the editor as it was, and so does every later pass.
+pub fn run_pass(
+  edit editor: Editor,
+  edit provider: ui.ViewProvider,
+  save: fn(Puzzle) fails io.Error,
+) {
+  (changed, drawn, request) = cores.compute(() => {
+    var draft = copy editor, widgets = copy provider
+    asked = with ui.View = edit widgets { show(edit draft) }
+    (draft, widgets, asked)
+  }) else return
+
+  editor = changed
+  provider = drawn
+  match request {
+    :nothing => {}
+    :save => _ = try_save(edit editor, save)
+    :save_and_quit => if try_save(edit editor, save) {
+      with ui.View = edit provider { ui.quit() }
+    }
+  }
+}
+
+fn show(edit editor: Editor) -> Request {
+  var request = Request.nothing
   ui.intercept_keys(_ => {
     editor.notice.clear()
     false
@@ -28,14 +57,15 @@ pub fn show(edit editor: Editor, save: fn(Puzzle) fails io.Error) {
   ui.text(editor.notice, style: Style { color: :yellow })
   if ui.is_pressed(:char('z'), mods: :ctrl, help: "undo") { editor.undo() }
   if ui.is_pressed(:char('r'), mods: :ctrl, help: "redo") { editor.redo() }
-  if ui.is_pressed(:char('s'), mods: :ctrl, help: "save") { _ = try_save(edit editor, save) }
+  if ui.is_pressed(:char('s'), mods: :ctrl, help: "save") { request = :save }
   if ui.is_pressed(:char('q'), mods: :ctrl, help: "quit")
       or ui.is_pressed(:char('c'), mods: :ctrl) {
     if editor.has_unsaved_changes() { editor.is_confirming_quit = true } else { ui.quit() }
   }
 
   ui.key_help()
-  if editor.is_confirming_quit { quit_dialog(edit editor, save) }
+  if editor.is_confirming_quit { quit_dialog(edit editor, edit request) }
+  request
 }
 
 // Tells the writer how it went, and returns whether the puzzle was saved.
@@ -51,11 +81,11 @@ fn try_save(edit editor: Editor, save: fn(Puzzle) fails io.Error) -> Bool {
   true
 }
 
-fn quit_dialog(edit editor: Editor, save: fn(Puzzle) fails io.Error) {
+fn quit_dialog(edit editor: Editor, edit request: Request) {
   ui.dialog("quit", "Save before you quit?", () => {
     if ui.is_pressed(:char('y'), help: "save") {
       editor.is_confirming_quit = false
-      if try_save(edit editor, save) { ui.quit() }
+      request = :save_and_quit
     }
 
     if ui.is_pressed(:char('n'), help: "don't save") { ui.quit() }

@@ -4,6 +4,9 @@
 import concurrent.futures, fcntl, json, os, pathlib, pty, random, re, select, signal
 import struct, subprocess, termios, time
 
+# A shell's background job ignores SIGINT, and the editors would inherit that.
+signal.signal(signal.SIGINT, signal.default_int_handler)
+
 rng = random.Random(1)
 syllables = [consonant + vowel for consonant in "bcdfglmnprstvz" for vowel in "aeiou"]
 
