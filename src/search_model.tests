@@ -12,7 +12,7 @@ const forms: List<Text> = ["aàAÀ", "bḃBḂ", "hĥHĤ"]
 
 pub data Glyph { letter: u8, has_accent: Bool, is_capital: Bool }
 
-fn Glyph.char(self) -> Char {
+pub fn Glyph.char(self) -> Char {
   // An h is rare, so that long words still match.
   row = forms[if @letter % 7 == 6 { 2 } else { @letter % 2 }]
   row.char_list()[(if @has_accent { 1 } else { 0 }) + (if @is_capital { 2 } else { 0 })]
