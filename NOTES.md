@@ -19,6 +19,7 @@
 12. Enter gives me just the solution that the row showed.
 13. The capital that begins a suggested solution changes no other letter, no accent, no word length and nothing in the picture reading.
 14. However busy the editor is when the terminal closes or a signal stops it, what I've seen of my puzzle is saved or rescued, if a file can be written.
+15. A suggested word's accents, capitals and apostrophe come from my lists or from how I wrote that same word, apart from added letters and the solution's first capital.
 
 ## Other rules
 Typing
@@ -46,7 +47,10 @@ Divisions
 - The letters left between two words never contain a whole listed word. To have RE as added letters when "re" is a picture, type it and pin it.
 - From left to right, each such group is added if the limit has room for all of it, and otherwise stranded. The search doesn't choose which to add.
 - Pinned added letters count toward the limit. If they alone are over it, no picture reading is suggested.
-- A word that a suggestion doesn't move keeps the accents and punctuation that it has. Punctuation at a break that's removed is dropped.
+- Punctuation at a break that's removed is dropped.
+- A word has drifted while edits in the other reading have left it with other letters than it was spelled with, or an accent or capital on another of them. So has one that was only ever typed there. Unless it's pinned, it's spelled as a new word is, and loses only its final apostrophe. An elided one loses the spaces after it too, if nothing else closes it.
+- It's her own again once she types or erases one of its letters or its final apostrophe in its own reading, splits it or joins it to another, or uses a suggestion that changes that reading while the word is unpinned. Other marks beside it, and pinning it, don't count.
+- One of her own words that a suggestion doesn't move keeps the accents, capitals and punctuation that it has, apart from the next lines.
 - If such a word is unpinned and listed both ways, and just one space or just one apostrophe parts it from the next word, it's offered the other way too, after the writer's own. So "po di" offers "po' di", but "po' di" doesn't offer "po di".
 - If such a word is unpinned, has no accent and is listed only with one, it takes the accents of the first listed spelling that can stand there, and keeps its capitals. Any spelling with no accent in that reading's lists prevents this, even one with a final apostrophe.
 - The marks that open a word, as in 'na or «re, are those after the last space before it. If there's no space, they're all but the first. They stay with a new word that starts there, since an apostrophe may be a quote.

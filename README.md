@@ -43,6 +43,10 @@ words. An unpinned word that's listed both with and without a final apostrophe i
 as in "un amica" and "un'amica", and one that's listed only with an accent is given it. NOTES.md has
 the smaller rules.
 
+Your own spellings stay. But while edits in the other reading have changed a word's letters, it's
+suggested as a new word would be, without the old accent, capital or final apostrophe. So "tè" grows
+into "tela". Once you edit the word in its own reading, its spelling is yours again.
+
 A continuation puts one more listed word at the end of the reading that you're in, or finishes the
 word that you've begun, and divides the other reading so that no letter is stranded. Type `Amore`
 and a space, and press Ctrl-N to find "Amore momento", drawn as "amo remo mento". A new picture may
@@ -75,8 +79,11 @@ names in its last message and never removes. When you open rosario.json, it tell
   though it strands fewer. Nor is "TRE" offered for "T re". To have such a reading, type it and pin
   its added letters.
 - A continuation changes the other reading just as typing it and using the first division would. So
-  unless it's pinned, that reading's last word is spelled afresh from the lists, and punctuation
-  after it moves to the new end.
+  unless it's pinned, that reading's last word is spelled afresh from the lists. The punctuation
+  after it moves to the new end even if it's pinned, as in "«Amore mite»", unless it begins with the
+  pinned word's apostrophe.
+- The file doesn't say which words were changed from the other reading. After you reopen a puzzle,
+  every spelling in it counts as yours.
 - A solution that begins with ǰ, ẖ, ẗ, ẘ or ẙ gets no capital, since it would lose its accent.
 
 ## What's proved
@@ -125,6 +132,8 @@ One thing isn't proved, and REVIEWS.md has cases where it goes wrong:
   their unpinned words are spelled and punctuated. They're compared with a slow model that tries
   every way to place the spaces in up to nine letters, with accents, punctuation, elided and
   truncated words, and both kinds of list.
+- That a suggested word's accents, capitals and apostrophe come from your lists or from how you
+  wrote that same word. A model follows generated edits in both readings.
 - Which continuations are listed, in what order, and how their new words are spelled and spaced.
   They're compared with a slow model that types every word that could come next. Also that a pinned
   word in the other reading keeps its apostrophe through a continuation.

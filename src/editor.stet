@@ -55,7 +55,7 @@ pub fn Editor.side(self) -> Side { @board.target.other() }
 fn Editor.reading(self) -> read Reading { @puzzle().reading(@side()) }
 
 pub fn Editor.has_unsaved_changes(self) -> Bool {
-  not (@saved is some(saved) and saved.value == @puzzle())
+  not (@saved is some(saved) and saved.value.is_written_as(@puzzle()))
 }
 
 pub fn Editor.mark_saved(edit self) { @saved = Frozen.of(@puzzle()) }
@@ -100,7 +100,7 @@ pub fn Editor.switch_listing(edit self) {
 
 // Every change that the writer makes to the puzzle ends here.
 fn Editor.change_to(edit self, take puzzle: Puzzle) {
-  if puzzle == @puzzle() { return }
+  if puzzle.is_written_as(@puzzle()) { return }
   push(edit @past, @version())
   @undone = Frozen.of([])
   @show(puzzle, @side())

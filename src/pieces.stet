@@ -1,11 +1,13 @@
 // The pieces that a division can be made of, at each position in a reading's letters.
 import ./alphabet { Letter, has_accent, in_case_of, is_apostrophe, plain }
+import ./drifts { Drifts }
 import ./lexicon { Ending, Lexicon, Word }
-import ./reading { Reading, Span, is_word }
+import ./reading { Reading, Span }
 
 pub type Kind =
   | pinned
-  | kept(List<Letter>)  // a listed word that doesn't move, and keeps the marks that follow it
+  // one of the writer's own words that's listed, and keeps the marks that follow it
+  | kept(List<Letter>)
   | listed(Word)
   | leftover  // letters between words, which will be either added or stranded
 
@@ -48,7 +50,7 @@ pub spec fn has_no_dead_end(pieces: [List<Piece>]) -> Bool {
 }
 
 // Returns the pieces that start at each letter.
-pub fn pieces_of(reading: Reading, lexicon: Lexicon) -> List<List<Piece>> {
+pub fn pieces_of(reading: Reading, drifts: Drifts, lexicon: Lexicon) -> List<List<Piece>> {
   claim result.size == reading.letters.size
   claim has_no_dead_end(result)
   claim every start, pieces in result {
@@ -58,7 +60,7 @@ pub fn pieces_of(reading: Reading, lexicon: Lexicon) -> List<List<Piece>> {
   }
 
   letters = reading.plain_letters()
-  words = List.filled_by(letters.size, start => words_at(start, reading, letters, lexicon))
+  words = List.filled_by(letters.size, start => words_at(start, reading, drifts, letters, lexicon))
   pieces = List.filled_by(letters.size, start => words[start] + leftovers_at(start, reading, words))
 
   // A word can follow anything.
@@ -75,7 +77,13 @@ pub fn pieces_of(reading: Reading, lexicon: Lexicon) -> List<List<Piece>> {
 }
 
 // Returns the pinned word that starts here, or else the listed ones from shortest to longest.
-fn words_at(start: Size, reading: Reading, letters: [u8], lexicon: Lexicon) -> List<Piece> {
+fn words_at(
+  start: Size,
+  reading: Reading,
+  drifts: Drifts,
+  letters: [u8],
+  lexicon: Lexicon,
+) -> List<Piece> {
   proved require letters == reading.plain_letters()
   claim every piece in result {
     fits(piece, start, reading) and is_of_its_kind(piece, start, reading, lexicon)
@@ -98,7 +106,7 @@ fn words_at(start: Size, reading: Reading, letters: [u8], lexicon: Lexicon) -> L
 
   var pieces = List<Piece>()
   for end in start + 1..=min(reading.next_pinned(start), start + lexicon.longest) {
-    pieces.append(spellings_of(Span { start, end }, reading, letters, lexicon))
+    pieces.append(spellings_of(Span { start, end }, reading, drifts, letters, lexicon))
   }
 
   pieces
@@ -106,17 +114,23 @@ fn words_at(start: Size, reading: Reading, letters: [u8], lexicon: Lexicon) -> L
 
 // Returns a piece for each way that these letters are offered as a listed word: with a final
 // apostrophe, without one, or both. The writer's own way comes first.
-fn spellings_of(span: Span, reading: Reading, letters: [u8], lexicon: Lexicon) -> List<Piece> {
+fn spellings_of(
+  span: Span,
+  reading: Reading,
+  drifts: Drifts,
+  letters: [u8],
+  lexicon: Lexicon,
+) -> List<Piece> {
   Span { start, end } = span
   first = lexicon.find(letters, span) else return []
   other = lexicon.find_other(letters, span, first.ending)
-  if not is_word(reading.gaps, span) {
+  if not drifts.is_own_word(reading, span) {
     var pieces: List<Piece> = [Piece { end, kind: :listed(first) }]
     if other is some(word) { pieces.push(Piece { end, kind: :listed(word) }) }
     return pieces
   }
 
-  // A word that doesn't move keeps the writer's spelling, unless that lacks an accent.
+  // The writer's own word keeps her spelling, unless that lacks an accent.
   var own = copy reading.letters[start..end]
   if not own.any(letter => has_accent(letter)) and not lexicon.has_unaccented(letters[start..end]) {
     own = List.filled_by(own.size, at => in_case_of(first.letters[at], own[at]))

@@ -1,9 +1,10 @@
+import ./drifts { Drifts }
 import ./lexicon { WordLists }
 
 // Lists every piece by its letters, with leftovers in brackets and pinned words after a star.
 fn pieces_in(reading: Reading, words: Str) -> Text {
   var found = List<Text>()
-  for start, pieces in pieces_of(reading, WordLists.new([words], []).words) {
+  for start, pieces in pieces_of(reading, Drifts.new(), WordLists.new([words], []).words) {
     for piece in pieces {
       letters = reading.spelling(Span { start, end: piece.end })
       found.push(match piece.kind {

@@ -2,7 +2,7 @@
 part of reading
 
 // Whether a word starts or ends at this position.
-fn is_edge(gaps: [List<Mark>], at: Size) -> Bool {
+pub fn is_edge(gaps: [List<Mark>], at: Size) -> Bool {
   at < gaps.size and (at == 0 or at + 1 == gaps.size or gaps[at].size > 0)
 }
 
@@ -19,6 +19,16 @@ pub fn Reading.word_at(self, place: Place) -> Span? {
   words = @words()
   words.first_where(word => word.end > place.gap or (word.end == place.gap and place.offset == 0))
     else words.last()
+}
+
+// Returns the word that this letter is in.
+pub fn Reading.word_of(self, at: Size) -> Span {
+  require at < @letters.size
+
+  var start = at, end = at + 1
+  while not is_edge(@gaps, start) { start -= 1 }
+  while not is_edge(@gaps, end) { end += 1 }
+  Span { start, end }
 }
 
 pub fn Reading.toggle_pin(edit self, word: Span) {
@@ -71,13 +81,13 @@ fn Reading.has_pinned_opening(self, at: Size) -> Bool {
 }
 
 // Returns where a pin goes when a letter is inserted, or none if the letter is inside it.
-fn after_insertion(pin: Span, at: Size) -> Span? {
+pub fn after_insertion(pin: Span, at: Size) -> Span? {
   if at <= pin.start { return Span { start: pin.start + 1, end: pin.end + 1 } }
   if at >= pin.end { pin } else { none }
 }
 
 // Returns where a pin goes when a letter is removed, or none if the letter was one of its own.
-fn after_removal(pin: Span, at: Size) -> Span? {
+pub fn after_removal(pin: Span, at: Size) -> Span? {
   if at < pin.start { return Span { start: pin.start - 1, end: pin.end - 1 } }
   if at >= pin.end { pin } else { none }
 }

@@ -1,6 +1,7 @@
 // Two readings of one string of letters. Every change to either goes through this module.
 import ./alphabet { Letter, Symbol, is_capital }
-import ./reading { Place, Reading, Span }
+import ./drifts { Drifts }
+import ./reading { Place, Reading, Span, is_edge }
 
 pub table Side | title: Str        | label: Str {
   picture      | "picture reading" | "Pictures"
@@ -23,6 +24,9 @@ pub type Puzzle {
   pub added_limit: Size = 4,
   // What the illustrator should draw.
   pub notes: Text = "",
+  // These aren't saved, so in a puzzle that's opened every spelling is the writer's.
+  picture_drifts: Drifts = Drifts.new(),
+  solution_drifts: Drifts = Drifts.new(),
 }
   // **Same letters.** The readings agree letter for letter, apart from accents and case.
   claim @picture.plain_letters() == @solution.plain_letters()
@@ -40,12 +44,33 @@ pub fn Puzzle.reading(self, side: Side) -> read Reading {
   if side is :picture { @picture } else { @solution }
 }
 
+pub fn Puzzle.drifts(self, side: Side) -> read Drifts {
+  if side is :picture { @picture_drifts } else { @solution_drifts }
+}
+
+// Whether the two would be shown and saved alike.
+pub fn Puzzle.is_written_as(self, other: Puzzle) -> Bool {
+  @picture == other.picture
+    and @solution == other.solution
+    and @added_limit == other.added_limit
+    and @notes == other.notes
+}
+
+// For a suggested reading, whose unpinned words are all spelled for the letters that they have.
 pub fn Puzzle.with_reading(self, side: Side, take reading: Reading) -> Puzzle {
   proved require reading.plain_letters() == @reading(side).plain_letters()
 
   match side {
-    :picture => Puzzle { ..self, picture: reading }
-    :solution => Puzzle { ..self, solution: reading }
+    :picture => Puzzle {
+      ..self,
+      picture_drifts: @picture_drifts.pinned_in(reading),
+      picture: reading,
+    }
+    :solution => Puzzle {
+      ..self,
+      solution_drifts: @solution_drifts.pinned_in(reading),
+      solution: reading,
+    }
   }
 }
 
@@ -64,6 +89,7 @@ pub fn Puzzle.insert(edit self, side: Side, place: Place, symbol: Symbol) -> Pla
     result == @reading(side).end() and @goes_on_from(old self, side)
   }
 
+  was_inside = not is_edge(@reading(side.other()).gaps, place.gap)
   after = match side {
     :picture => insert_in(edit @picture, edit @solution, place, symbol)
     :solution => insert_in(edit @solution, edit @picture, place, symbol)
@@ -78,6 +104,20 @@ pub fn Puzzle.insert(edit self, side: Side, place: Place, symbol: Symbol) -> Pla
     @picture.separate_capitals_at(gap)
   }
 
+  edit own = if side is :picture { @picture_drifts } else { @solution_drifts }
+  if symbol is :letter(_) {
+    own.note_typed_letter(place.gap)
+    edit other = if side is :picture { @solution_drifts } else { @picture_drifts }
+    other.follow_insertion(
+      if side is :picture { @solution } else { @picture },
+      place.gap,
+      was_inside,
+    )
+  } else {
+    own.note_mark(if side is :picture { @picture } else { @solution }, place)
+  }
+
+  @settle_drifts()
   after
 }
 
@@ -105,20 +145,40 @@ fn insert_in(edit own: Reading, edit other: Reading, place: Place, symbol: Symbo
 // reading too.
 pub fn Puzzle.erase(edit self, side: Side, place: Place) {
   match side {
-    :picture => erase_in(edit @picture, edit @solution, place)
-    :solution => erase_in(edit @solution, edit @picture, place)
+    :picture =>
+      erase_in(edit @picture, edit @picture_drifts, edit @solution, edit @solution_drifts, place)
+    :solution =>
+      erase_in(edit @solution, edit @solution_drifts, edit @picture, edit @picture_drifts, place)
   }
 
   @picture.separate_capitals()
+  @settle_drifts()
 }
 
-fn erase_in(edit own: Reading, edit other: Reading, place: Place) {
+fn erase_in(
+  edit own: Reading,
+  edit own_drifts: Drifts,
+  edit other: Reading,
+  edit other_drifts: Drifts,
+  place: Place,
+) {
   proved require own.plain_letters() == other.plain_letters()
   claim own.plain_letters() == other.plain_letters()
 
-  if place != own.end_of_gap(place.gap) { return own.remove_mark(place) }
+  if place != own.end_of_gap(place.gap) {
+    own_drifts.note_mark(own, place)
+    return own.remove_mark(place)
+  }
+
+  own_drifts.note_erased_letter(place.gap)
   own.remove_letter(place.gap)
+  other_drifts.follow_removal(other, place.gap)
   other.follow_removal(place.gap)
+}
+
+fn Puzzle.settle_drifts(edit self) {
+  @picture_drifts.settle(@picture)
+  @solution_drifts.settle(@solution)
 }
 
 pub fn Puzzle.toggle_pin(edit self, side: Side, word: Span) {

@@ -61,7 +61,7 @@ test "a puzzle opens as it was saved" (edits: List<Edit>, notes: Text, added_lim
     }
   }
 
-  expect decode(encode(puzzle)) == puzzle
+  expect decode(encode(puzzle)).is_written_as(puzzle)
 }
 
 fn type_at_end(edit puzzle: Puzzle, side: Side, text: Str) {

@@ -70,3 +70,8 @@ pub fn Reading.spelling(self, word: Span) -> Text {
 
 // Whether one word ends and another starts at this position.
 pub fn Reading.has_break(self, at: Int) -> Bool { 0 < at < @letters.size and @gaps[at].size > 0 }
+
+// Whether the word that ends at this position has an apostrophe straight after it.
+pub fn Reading.has_final_apostrophe(self, at: Size) -> Bool {
+  @gaps[at].first() is some(mark) and is_apostrophe(mark)
+}

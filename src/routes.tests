@@ -1,10 +1,11 @@
+import ./drifts { Drifts }
 import ./lexicon { WordLists }
 import ./reading { Span }
 
 // Returns the best divisions of the letters of `other`.
 fn divisions(other: Str, words: Str, spare: Size, count: Size = 9) -> List<Text> {
   reading = Reading.parse(other)
-  all_pieces = pieces.pieces_of(reading, WordLists.new([words], []).words)
+  all_pieces = pieces.pieces_of(reading, Drifts.new(), WordLists.new([words], []).words)
   best_routes(all_pieces, reading, spare, count).map(route => {
     var parts = List<Text>(), start = 0
     for choice in route {

@@ -1,6 +1,6 @@
 // How words are spelled and punctuated as the writer goes between the readings, with the starter
 // lists.
-import ./desk { Desk, backspace, home, right, switch_list }
+import ./desk { Desk, backspace, delete, home, left, pin, right, shift_tab, switch_list, undo }
 import ./editor { Editor }
 import ./lexicon { WordLists }
 import ./puzzle { Puzzle }
@@ -57,4 +57,35 @@ test "the writer's own spellings stay, and are ticked" {
   expect offered(desk)[0] == expected and solution_of(desk) == expected
   expect desk.press("").text().contains("✓ {expected}")
   expect offered(desk_after("Un amica\t"))[..2] == ["Un amica", "Un'amica"]
+}
+
+test "a spelling is hers again once she edits that word in its own reading" {
+  (keys, expected) = each(
+    ("x{backspace}", "Giàra"),
+    ("'", "Giàra'"),
+    (" ", "Giara "),
+    ("!", "Giara!"),
+    (" di", "Giara di"),
+    ("{pin}", "Giàra"),
+    ("{pin}\t\r{shift_tab}{pin}", "Giara"),
+    ("x{undo}", "Giara"),
+  )
+
+  expect offered(desk_after("\tGIA\rRA{shift_tab}{keys}\t"))[0] == expected
+}
+
+test "a word that's spelled afresh keeps its other punctuation" {
+  (solution, expected) = each(("«Lo, amo!»", "«L', amo!»"), ("Lo «amo»", "L'«amo»"))
+  expect offered(desk_after("{solution}\t{home}{right}{delete}"))[0] == expected
+}
+
+test "an accent that has come to be on another letter isn't hers" {
+  desk = desk_after("papà\tpa{left.repeat(4)}{backspace}{backspace}")
+  expect solution_of(desk) == "pàpa" and offered(desk)[0] == "Papa"
+}
+
+test "which spellings are hers doesn't make a puzzle unsaved, or a ticked division a change" {
+  desk = desk_after("\tGIA\rRA\x13{shift_tab}x{backspace}")
+  expect not desk.editor.has_unsaved_changes()
+  expect solution_of(desk_after("tela\r{undo}")) == "tel"
 }

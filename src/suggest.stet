@@ -1,9 +1,11 @@
 // Suggests new divisions for one reading of a puzzle.
 //
 // The routes only choose among the pieces. The rules are kept here, whichever route is followed.
-import ./alphabet { Letter, Mark, is_apostrophe, is_capital, plain }
+import ./alphabet { Letter, Mark, is_capital, plain }
+import ./drifts { Drifts }
 import ./lexicon { Ending, Lexicon, WordLists }
 import ./pieces { Piece, fits, is_of_its_kind }
+import ./punctuation
 import ./puzzle { Puzzle, Side }
 import ./ranking { Tally, capitals, tally_of, tally_up_to }
 import ./reading { Reading, Span, is_word, keeps_opening }
@@ -61,11 +63,12 @@ pub fn suggestions(puzzle: Puzzle, side: Side, lists: WordLists, count: Size) ->
   if spare < 0 or base.size() == 0 { return [] }
   other = puzzle.reading(side.other())
   lexicon = lists.lexicon(side)
-  all_pieces = pieces.pieces_of(base, lexicon)
+  drifts = puzzle.drifts(side)
+  all_pieces = pieces.pieces_of(base, drifts, lexicon)
   best = routes.best_routes(all_pieces, other, spare, count)
   scored_against: ProofOnly<Reading> = proof_only(other)
   scored_by: ProofOnly<Lexicon> = proof_only(lexicon)
-  best.map(route => follow(route, all_pieces, base, side, spare, scored_against, scored_by))
+  best.map(route => follow(route, all_pieces, base, drifts, side, spare, scored_against, scored_by))
 }
 
 // Writes out the reading that a route stands for.
@@ -73,6 +76,7 @@ fn follow(
   route: Route,
   all_pieces: [List<Piece>],
   base: Reading,
+  drifts: Drifts,
   side: Side,
   room: Size,
   other: ProofOnly<Reading>,
@@ -114,10 +118,11 @@ fn follow(
     piece = all_pieces[start][choice]
     if piece.kind is not :pinned {
       is_added = routes.is_added(piece, start, spare)
-      word = spell(piece, start, base, side, is_added)
+      is_own = drifts.is_own_word(base, Span { start, end: piece.end })
+      word = spell(piece, start, base, side, is_own, is_added)
       if is_added { spare -= word.size }
       spec before = divided
-      divided.write_word(start, word, gap_after(piece, start, base))
+      divided.write_word(start, word, gap_after(piece, start, base, is_own))
       proof if side is :picture { capitals_of_new_word(before.letters, start, word) }
       proof earlier_words_tally_alike(start, before, divided, side, other, lexicon)
     }
@@ -137,8 +142,15 @@ fn follow(
   divided
 }
 
-// Leftover letters that the writer already has as a word keep her spelling.
-fn spell(piece: Piece, start: Size, base: Reading, side: Side, is_added: Bool) -> List<Letter> {
+// Leftover letters that are one of the writer's own words keep her spelling.
+fn spell(
+  piece: Piece,
+  start: Size,
+  base: Reading,
+  side: Side,
+  is_own: Bool,
+  is_added: Bool,
+) -> List<Letter> {
   proved require fits(piece, start, base)
   claim result.map(letter => plain(letter)) == base.plain_letters()[start..piece.end]
   claim side is :solution or every letter in result { is_capital(letter) == is_added }
@@ -148,7 +160,7 @@ fn spell(piece: Piece, start: Size, base: Reading, side: Side, is_added: Bool) -
   word = match piece.kind {
     :kept(letters) => copy letters
     :listed(listed) => copy listed.letters
-    _ if is_word(base.gaps, Span { start, end: piece.end }) => copy current
+    _ if is_own => copy current
     else => current.map(letter => alphabet.bare_small(letter))
   }
 
@@ -156,27 +168,13 @@ fn spell(piece: Piece, start: Size, base: Reading, side: Side, is_added: Bool) -
   if side is :picture { word.map(letter => alphabet.small(letter)) } else { word }
 }
 
-// Punctuation stays wherever there's still a break, except that an apostrophe belongs to its word.
-fn gap_after(piece: Piece, start: Size, base: Reading) -> List<Mark> {
+fn gap_after(piece: Piece, start: Size, base: Reading, is_own: Bool) -> List<Mark> {
   proved require fits(piece, start, base)
-  claim result.size > 0 or piece.end == base.letters.size
-  claim keeps_opening(result, base.gaps[piece.end])
+  proved require not is_own or is_word(base.gaps, Span { start, end: piece.end })
+  claim piece.end == base.letters.size
+    or (result.size > 0 and keeps_opening(result, base.gaps[piece.end]))
 
-  current = base.gaps[piece.end]
-  if piece.kind is not :listed(_) and is_word(base.gaps, Span { start, end: piece.end }) {
-    return current
-  }
-
-  // The marks from here on open the next word, as in 'na, and stay with it.
-  opening = min((current.find_last(' ') else 0) + 1, current.size)
-  var gap = current[..opening].filter(mark => not is_apostrophe(mark))
-  if gap.is_empty() and piece.end < base.size() { gap.push(' ') }
+  if is_own and piece.kind is not :listed(_) { return base.gaps[piece.end] }
   ending: Ending = if piece.kind is :listed(word) { word.ending } else { :whole }
-  match ending {
-    :whole => {}
-    :elided => gap = ['\'']
-    :truncated => gap.insert(0, '\'')
-  }
-
-  gap + current[opening..]
+  punctuation.after_new_word(base, Span { start, end: piece.end }, ending)
 }

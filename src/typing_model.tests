@@ -89,7 +89,7 @@ fn check_rules(editor: Editor, screen: Str) {
   if lengths.size < 62 { expect screen.contains("Rebus {lengths}") }
   expect card(puzzle).starts_with("Rebus {lengths}\n")
   expect file.contains("\"word_lengths\": \"{lengths}\"")
-  expect puzzle_file.decode(file) == puzzle
+  expect puzzle_file.decode(file).is_written_as(puzzle)
 }
 
 // What a key does to the reading that it's typed in. Each position counts letters.
@@ -326,7 +326,7 @@ fn check_keys(start: Start, pressed: [Key]) {
     screen = desk.press(key.sequence).text()
     after = desk.editor
     check_rules(after, screen)
-    expect after.has_unsaved_changes() == (after.puzzle() != first)
+    expect after.has_unsaved_changes() == not after.puzzle().is_written_as(first)
 
     // Tab goes round the solution, the picture reading and the notes.
     if key is :tab { tabs += 1 }

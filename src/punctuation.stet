@@ -1,0 +1,34 @@
+// The marks that follow a word in a suggestion.
+import ./alphabet { Mark, is_apostrophe }
+import ./lexicon { Ending }
+import ./reading { Reading, Span, is_word, keeps_opening }
+
+// For a word that's spelled afresh. Punctuation stays wherever there's still a break, except that
+// an apostrophe belongs to its word. If the word hasn't moved, that's all that it loses.
+pub fn after_new_word(reading: Reading, word: Span, ending: Ending) -> List<Mark> {
+  require word.end <= reading.letters.size
+  claim result.size > 0 or word.end == reading.letters.size
+  claim word.end == reading.letters.size or keeps_opening(result, reading.gaps[word.end])
+
+  current = reading.gaps[word.end]
+  is_last = word.end == reading.size()
+  has_moved = not is_word(reading.gaps, word)
+
+  // The marks from here on open the next word, as in 'na, and stay with it.
+  var opening = min((current.find_last(' ') else 0) + 1, current.size)
+  var first = 0
+  while first < current.size and (first < opening or is_last) and is_apostrophe(current[first]) {
+    first += 1
+  }
+
+  opening = max(opening, first)
+  var gap = current[first..opening].filter(mark => not (has_moved and is_apostrophe(mark)))
+  if ending is :elided and (has_moved or gap.all(mark => mark == ' ')) {
+    gap.clear()
+  } else if gap.is_empty() and not is_last {
+    gap.push(' ')
+  }
+
+  if ending is not :whole { gap.insert(0, '\'') }
+  gap + current[opening..]
+}
