@@ -1,9 +1,10 @@
 // How words are spelled and punctuated as the writer goes between the readings, with the starter
 // lists.
-import ./desk { Desk, backspace, delete, home, left, pin, right, shift_tab, switch_list, undo }
+import ./desk { Desk, backspace, delete, end, home, left, pin, right, shift_tab, switch_list, undo }
 import ./editor { Editor }
 import ./lexicon { WordLists }
 import ./puzzle { Puzzle }
+import ./reading { Reading, Span }
 
 const starter_words: Str = embed "../lists/words.txt"
 const starter_pictures: Str = embed "../lists/pictures.txt"
@@ -88,4 +89,47 @@ test "which spellings are hers doesn't make a puzzle unsaved, or a ticked divisi
   desk = desk_after("\tGIA\rRA\x13{shift_tab}x{backspace}")
   expect not desk.editor.has_unsaved_changes()
   expect solution_of(desk_after("tela\r{undo}")) == "tel"
+}
+
+test "a word gets the apostrophe or capital that it's listed with, and pins stay" {
+  (keys, expected, lengths) = each(
+    ("amore{pin}\t{home}L", "L'amore", "(1'5)"),
+    ("Un{pin}\tPO", "Un po'", "(2 2)"),
+    ("Caro{pin}\t MA rio", "Caro Mario", "(4 5)"),
+    ("Caro mario\t", "Caro Mario", "(4 5)"),
+    ("L'{left}{pin}\t{end} amo re", "L'amore", "(1'5)"),
+    ("Lo amo\t{home}{right}{delete}", "L'amo", "(1'3)"),
+    ("\tPO", "Po'", "(2)"),
+    ("L amore\t", "L'amore", "(1'5)"),
+    ("L’ amore\t", "L’amore", "(1'5)"),
+    ("Un po, mario\t", "Un po', Mario", "(2 2 5)"),
+    ("Un po’ amaro\t", "Un po’ amaro", "(2 2 5)"),
+  )
+
+  var desk = desk_after(keys)
+  pins = copy desk.editor.puzzle().solution.pins
+  expect offered(desk)[0] == expected
+  expect desk.press("\r").text().contains("Rebus {lengths}") and solution_of(desk) == expected
+  expect desk.editor.puzzle().solution.pins == pins and pins.size == keys.count(pin)
+}
+
+fn continued(take puzzle: Puzzle, words: Str, pictures: Str) -> List<Text> {
+  var desk = Desk.new()
+  desk.editor = Editor.new(puzzle, WordLists.new([words], [pictures]))
+  _ = desk.press("\t{switch_list}")
+  offered(desk)
+}
+
+fn puzzle_of(pictures: Str, solution: Str) -> Puzzle {
+  Puzzle.of(Reading.parse(pictures), Reading.parse(solution), 4) else panic("they differ")
+}
+
+test "a continuation gives the other reading its listed capitals and elisions, after a pin" {
+  var caro = puzzle_of("caro ", "Caro")
+  caro.toggle_pin(:solution, Span { start: 0, end: 4 })
+  expect continued(caro, "caro Mario", "caro rio").has("Caro Mario / caro MA rio")
+
+  var elided = puzzle_of("L ", "L'")
+  elided.toggle_pin(:solution, Span { start: 0, end: 1 })
+  expect continued(elided, "l'", "agnello") == ["L'agnello / L agnello"]
 }
