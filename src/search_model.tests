@@ -45,6 +45,17 @@ fn with_capitals_of(own: Str, spelling: Str) -> Text {
   word
 }
 
+// Returns the word with a capital wherever it or the spelling has one.
+fn with_added_capitals(own: Str, spelling: Str) -> Text {
+  var word = ""
+  for at, char in own.char_list() {
+    listed = "{spelling.char_list()[at]}"
+    word.add(if upper(listed) == listed { upper("{char}") } else { "{char}" })
+  }
+
+  word
+}
+
 fn with_first_capital(word: Str) -> Text {
   chars = word.char_list()
   upper(text_of(chars[..1])) + text_of(chars[1..])
@@ -58,6 +69,7 @@ pub table Gap | marks: Str | whole: Str | elided: Str | truncated: Str {
   curly       | "’"        | " "        | "'"         | "' "
   closing     | "' "       | " "        | "'"         | "' "
   opening     | " '"       | " '"       | "''"        | "' '"
+  curly_close | "’ "       | " "        | "'"         | "' "
   comma       | ", "       | ", "       | "'"         | "', "
   quote       | " «"       | " «"       | "'«"        | "' «"
   hyphen      | "-"        | "-"        | "'"         | "'-"
@@ -122,8 +134,8 @@ type Model {
   side: Side,
   // For each span that makes a word, the entries that can stand there, in order.
   listed: Map<Span, List<Entry>>,
-  // The words that are listed with no accent, in small letters.
-  unaccented: List<Text>,
+  // All of this side's entries.
+  usable: List<Entry>,
 }
 
 fn Model.new(puzzle: Puzzle, side: Side, entries: [Entry]) -> Model {
@@ -143,8 +155,7 @@ fn Model.new(puzzle: Puzzle, side: Side, entries: [Entry]) -> Model {
     }
   }
 
-  unaccented = usable.map(entry => lower(entry.spelling())).filter(word => word == bare(word))
-  Model { puzzle, side, listed, unaccented }
+  Model { puzzle, side, listed, usable }
 }
 
 fn Model.current(self) -> read Reading { @puzzle.reading(@side) }
@@ -160,24 +171,39 @@ fn Model.stays(self, span: Span) -> Bool {
 fn Model.written(self, span: Span, is_added: Bool) -> List<Text> {
   own = text_of(@current().letters[span.start..span.end])
   marks = text_of(@current().gaps[span.end])
-  if @current().pins.has(span) { return [own + marks] }
-
   entries = copy @listed.get(span) else []
+  namesakes = @usable.filter(entry => bare(entry.spelling()) == bare(own))
+  needs_apostrophe = not entries.is_empty() and namesakes.all(entry => entry.has_apostrophe)
+  is_elision = needs_apostrophe and entries[0].is_elided()
+  if @current().pins.has(span) {
+    return [own + if is_elision { closed_up(marks) } else { marks }]
+  }
+
   choices = [false, true].filter_map(has_apostrophe => {
     entries.first_where(entry => entry.has_apostrophe == has_apostrophe)
   })
 
   is_last = span.end == @current().letters.size
   if @stays(span) {
-    needs_accent = lower(own) == bare(own) and not @unaccented.has(bare(own))
-    word = @cased(
-      if needs_accent and entries.first() is some(entry) {
-        with_capitals_of(own, entry.spelling())
-      } else {
-        own
-      },
-      is_added,
-    )
+    var word = copy own
+    if entries.first() is some(first) {
+      spellings = namesakes.map(entry => entry.spelling())
+      if lower(own) == bare(own) and spellings.all(one => lower(one) != bare(one)) {
+        word = with_capitals_of(own, first.spelling())
+      }
+
+      if spellings.all(one => with_added_capitals(own, one) != own) {
+        word = with_added_capitals(word, first.spelling())
+      }
+    }
+
+    word = @cased(word, is_added)
+    if needs_apostrophe {
+      has_one = marks.starts_with("'") or marks.starts_with("’")
+      ending = if has_one { copy marks } else { "'" + marks }
+      return [word + if is_elision { closed_up(ending) } else { ending }]
+    }
+
     if choices.size < 2 or is_last { return [word + marks] }
     return match marks {
       " " => [word + " ", word + if choices[1].is_elided() { "'" } else { "' " }]
@@ -191,6 +217,10 @@ fn Model.written(self, span: Span, is_added: Bool) -> List<Text> {
   }
 
   choices.map(entry => @cased(entry.spelling(), is_added) + new_gap(marks, entry, is_last))
+}
+
+fn closed_up(marks: Str) -> Text {
+  if marks is "' " | "’ " { marks.trim() } else { marks }
 }
 
 fn Model.cased(self, word: Str, is_added: Bool) -> Text {
@@ -329,6 +359,32 @@ test "a word is suggested rightly from any three of its spellings, before any ga
   for one in spellings {
     for two in spellings {
       for three in spellings { check_against_model(puzzle, [one, two, three]) }
+    }
+  }
+}
+
+test "a word after another is suggested rightly from one spelling, pinned or not, before any gap" {
+  letters: [u8; 2] = each([1, 0], [0, 1])
+  has_capital = each([false, false], [true, false], [false, true])
+  entry = Entry {
+    glyphs: List.filled_by(2, at => Glyph {
+      letter: letters[at],
+      has_accent: false,
+      is_capital: has_capital[at],
+    }),
+    has_apostrophe: each(false, true),
+    is_picture: true,
+  }
+
+  for own in [bare(entry.spelling()), with_first_capital(bare(entry.spelling()))] {
+    for gap in Gap.all {
+      for next in ["", "a", "b", "h"] {
+        reading = Reading.parse("h {own}{gap.marks}{next}")
+        var puzzle = Puzzle.of(reading, reading, 1) else panic("they're the same")
+        check_against_model(puzzle, [entry])
+        for side in Side.all { puzzle.toggle_pin(side, puzzle.reading(side).words()[1]) }
+        check_against_model(puzzle, [entry])
+      }
     }
   }
 }
