@@ -1,8 +1,7 @@
 # Notes
 
 ## Open questions
-- **Should a pinned first word get the capital?** Taken as no, since rule 2 says that a suggestion never respells a pinned word. With "case" pinned, she's offered "case di amore".
-- **Should continuing the solution itself give it the capital?** Taken as no, since rule 9 says that all she typed there stays exactly as it was. So "amore " goes on to "amore mite".
+- **Should "un' amica" lose its space, as "l' amore" does?** Taken as no, pinned or not, since `un` is listed both ways and the ticket has such words offered as before. Its lengths stay (2 5).
 
 ## Rules that must always hold
 1. My two readings always have the same letters in the same order, ignoring accents and punctuation.
@@ -53,10 +52,14 @@ Divisions
 - One of her own words that a suggestion doesn't move keeps the accents, capitals and punctuation that it has, apart from the next lines.
 - If such a word is unpinned and listed both ways, and just one space or just one apostrophe parts it from the next word, it's offered the other way too, after the writer's own. So "po di" offers "po' di", but "po' di" doesn't offer "po di".
 - If such a word is unpinned, has no accent and is listed only with one, it takes the accents of the first listed spelling that can stand there, and keeps its capitals. Any spelling with no accent in that reading's lists prevents this, even one with a final apostrophe.
+- If such a word is unpinned and every listed spelling has a final apostrophe, it gets one straight after its letters, unless it has one or is stranded. Its other marks stay, so "po, di" becomes "po', di".
+- If such a word is unpinned and in the solution, and lacks a capital of every listed spelling, it gets those of the first that can stand there, and keeps its own. So "usa" becomes "USA".
+- An elided word that's listed only with its apostrophe, pinned or not, loses the space after that before a vowel or an h, if there's no other mark. So "l' «amore»" stays. A pinned word gets no apostrophe.
 - The marks that open a word, as in 'na or «re, are those after the last space before it. If there's no space, they're all but the first. They stay with a new word that starts there, since an apostrophe may be a quote.
 
 The capital
 - A suggested solution begins with a capital, among the divisions and when the pictures are continued, unless its first word is pinned. That's its first letter, whatever marks come before it, and even if it's stranded.
+- Continuing the solution itself adds no capital, so "amore " goes on to "amore mite".
 - The letter keeps its accent, so "è" becomes "È". The five that have no capital with their accent (ǰ, ẖ, ẗ, ẘ and ẙ) stay small, by rule 13.
 - The capital isn't an added letter, and has no part in the ranking. Using a division that changes only the capital is a change like any other.
 - Typing, opening, saving and `--print` add no capital.

@@ -40,8 +40,9 @@ word, `═` a pinned one, `+` added letters, and `?` stranded letters, which mak
 
 Divisions are ranked by fewest stranded letters, then fewest shared breaks, added letters and
 words. An unpinned word that's listed both with and without a final apostrophe is offered both ways,
-as in "un amica" and "un'amica", and one that's listed only with an accent is given it. NOTES.md has
-the smaller rules.
+as in "un amica" and "un'amica", and one that's listed only with an accent, a final apostrophe or,
+in the solution, a capital is given it. A listed elision runs into the next word even if it's pinned,
+so "L' amore" is offered as "L'amore". NOTES.md has the smaller rules.
 
 Your own spellings stay. But while edits in the other reading have changed a word's letters, it's
 suggested as a new word would be, without the old accent, capital or final apostrophe. So "tè" grows
@@ -99,7 +100,8 @@ Divisions:
 - At least one is offered, unless the puzzle has no letters, or you're dividing the pictures and
   their pinned added letters are over the limit.
 - Each keeps your pinned words whole and in place, with their accents and capitals. The marks that
-  follow or open a pinned word stay, as in `l'`, `po'` and `'na`, and it gains no apostrophe.
+  follow or open a pinned word stay, as in `l'`, `po'` and `'na`, and it gains no apostrophe. Only
+  a lone space can go, between its apostrophe and a vowel or an h.
 - None comes after a worse one, by stranded letters, then shared breaks, added letters and words.
   The counts for the screen are worked out correctly too.
 - Using one leaves the reading that you're in as it was.
@@ -118,10 +120,6 @@ Files:
   write in the instant between its check and its own write.
 - Rescuing refuses a name that's taken, and if it succeeds, the puzzle is in the file that it names.
   On some disks, such as shared folders, it can miss a file that's made in the same instant.
-
-One thing isn't proved, and REVIEWS.md has cases where it goes wrong:
-- That a suggestion's unpinned words are spelled and punctuated well. A word counts as listed by its
-  letters, so "L amore" strands nothing, though it lacks its apostrophe.
 
 ## What's only tested
 - What those proofs share with the code: which characters are letters and capitals, which letter is

@@ -34,6 +34,22 @@ pub spec fn Reading.begins_as_sentence(self) -> Bool {
   @letters.size > 0 and (alphabet.is_initial(@letters[0]) or any pin in @pins { pin.start == 0 })
 }
 
+// Takes out the space between an apostrophe and the next word, if there's no other mark.
+pub fn Reading.close_up(edit self, at: Size) {
+  require at < @letters.size
+  claim @letters == old @letters and @pins == old @pins
+  claim every index, gap in @gaps {
+    gap == (old @gaps)[index] or (index == at and is_closed_up(gap, (old @gaps)[at]))
+  }
+
+  if @gaps[at] is [_, ' '] and @has_final_apostrophe(at) { @gaps[at].truncate(1) }
+}
+
+// Whether an apostrophe and a space have become just the apostrophe.
+spec fn is_closed_up(gap: [Mark], before: [Mark]) -> Bool {
+  before.size == 2 and before[0] is '\'' | '’' and before[1] == ' ' and gap == before[..1]
+}
+
 // Makes these letters into one word that starts at `start`, and is followed by `gap`.
 pub fn Reading.write_word(edit self, start: Size, word: [Letter], take gap: List<Mark>) {
   require 0 < word.size <= @letters.size - start
@@ -59,11 +75,21 @@ pub spec fn Reading.keeps_pins_of(self, before: Reading) -> Bool {
   @pins == before.pins and @letters.size == before.letters.size and every pin in @pins {
     (every at in pin.start..pin.end { @letters[at] == before.letters[at] })
       // This has the apostrophe of l' or po'.
-      and @gaps[pin.end] == before.gaps[pin.end]
+      and @keeps_gap_of(before, pin.end)
       // These have the apostrophe of 'na, at the start of the phrase or after another word.
       and (pin.start > 0 or @gaps[0] == before.gaps[0])
       and keeps_opening(@gaps[pin.start], before.gaps[pin.start])
   }
+}
+
+// Whether this gap is as it was, except that an elision such as "l' amore" may have lost its space.
+pub spec fn Reading.keeps_gap_of(self, before: Reading, at: Int) -> Bool {
+  0 <= at < @gaps.size
+    and at < before.gaps.size
+    and (@gaps[at] == before.gaps[at]
+      or (0 < at < before.letters.size
+        and is_closed_up(@gaps[at], before.gaps[at])
+        and plain(before.letters[at]) is 'a' | 'e' | 'i' | 'o' | 'u' | 'h'))
 }
 
 // Whether a gap still ends with the marks that opened the next word: those after its last space,

@@ -1,5 +1,5 @@
 // The writer's word lists, indexed by plain letters.
-import ./alphabet { Letter, has_accent, is_apostrophe, plain }
+import ./alphabet { Letter, has_accent, is_apostrophe, is_capital, plain }
 import ./puzzle { Side }
 import ./reading { Reading, Span }
 
@@ -86,6 +86,22 @@ pub fn Lexicon.find_other(self, letters: [u8], span: Span, ending: Ending) -> re
 
   words = try @spellings.get(letters[span.start..span.end])
   words.first_where(word => word.ending != ending and word.can_precede(letters.get(span.end)))
+}
+
+// Returns the ending that a word has to have there, or :whole if it can do without an apostrophe.
+pub fn Lexicon.required_ending(self, letters: [u8], span: Span) -> Ending {
+  require span.start <= span.end <= letters.size
+
+  first = @find(letters, span) else return :whole
+  if @find_other(letters, span, first.ending) is none { first.ending } else { :whole }
+}
+
+// Whether a listed spelling of these letters has no capital that they lack, wherever it can stand.
+pub fn Lexicon.has_capitals_within(self, own: [Letter]) -> Bool {
+  words = @spellings.get(own.map(letter => plain(letter))) else return false
+  words.any(word => every at, letter in word.letters {
+    is_capital(own[at]) or not is_capital(letter)
+  })
 }
 
 // Whether these plain letters are listed with no accent, wherever that word can stand.

@@ -1,5 +1,5 @@
 // The pieces that a division can be made of, at each position in a reading's letters.
-import ./alphabet { Letter, has_accent, in_case_of, is_apostrophe, plain }
+import ./alphabet { Letter, has_accent, in_case_of, initial, is_apostrophe, is_capital, plain }
 import ./drifts { Drifts }
 import ./lexicon { Ending, Lexicon, Word }
 import ./reading { Reading, Span }
@@ -7,7 +7,7 @@ import ./reading { Reading, Span }
 pub type Kind =
   | pinned
   // one of the writer's own words that's listed, and keeps the marks that follow it
-  | kept(List<Letter>)
+  | kept(Word)
   | listed(Word)
   | leftover  // letters between words, which will be either added or stranded
 
@@ -20,8 +20,9 @@ pub spec fn fits(piece: Piece, start: Int, reading: Reading) -> Bool {
   match piece.kind {
     :pinned => true
     :leftover => reading.is_unpinned(start, piece.end)
-    :kept(letters) | :listed(Word { letters, .. }) => reading.is_unpinned(start, piece.end)
-      and letters.map(letter => plain(letter)) == reading.plain_letters()[start..piece.end]
+    :kept(Word { letters, .. }) | :listed(Word { letters, .. }) => reading.is_unpinned(
+      start, piece.end,
+    ) and letters.map(letter => plain(letter)) == reading.plain_letters()[start..piece.end]
   }
 }
 
@@ -130,14 +131,24 @@ fn spellings_of(
     return pieces
   }
 
-  // The writer's own word keeps her spelling, unless that lacks an accent.
+  // The writer's own word keeps her spelling, unless that lacks an accent or a capital.
   var own = copy reading.letters[start..end]
   if not own.any(letter => has_accent(letter)) and not lexicon.has_unaccented(letters[start..end]) {
     own = List.filled_by(own.size, at => in_case_of(first.letters[at], own[at]))
   }
 
-  // It can trade a lone space for an apostrophe, or the reverse.
-  var pieces: List<Piece> = [Piece { end, kind: :kept(own) }]
+  if not lexicon.has_capitals_within(own) {
+    own = List.filled_by(own.size, at => if is_capital(first.letters[at]) {
+      initial(own[at])
+    } else {
+      own[at]
+    })
+  }
+
+  kept = Word { letters: own, ending: lexicon.required_ending(letters, span) }
+  var pieces: List<Piece> = [Piece { end, kind: :kept(kept) }]
+
+  // If it's listed both ways, it can trade a lone space for an apostrophe, or the reverse.
   if other is some(second)
       and reading.has_break(end)
       and reading.gaps[end] is [mark]

@@ -32,3 +32,16 @@ pub fn after_new_word(reading: Reading, word: Span, ending: Ending) -> List<Mark
   if ending is not :whole { gap.insert(0, '\'') }
   gap + current[opening..]
 }
+
+// For one of the writer's own words, which keeps all of its marks. `required` is the ending that
+// the lists insist on.
+pub fn after_own_word(reading: Reading, end: Size, required: Ending) -> List<Mark> {
+  require end <= reading.letters.size
+  claim result.size > 0 or reading.gaps[end].size == 0
+  claim keeps_opening(result, reading.gaps[end])
+
+  var gap = copy reading.gaps[end]
+  if required is not :whole and not reading.has_final_apostrophe(end) { gap.insert(0, '\'') }
+  if required is :elided and gap is [_, ' '] { gap.truncate(1) }
+  gap
+}

@@ -63,12 +63,27 @@ pub fn suggestions(puzzle: Puzzle, side: Side, lists: WordLists, count: Size) ->
   if spare < 0 or base.size() == 0 { return [] }
   other = puzzle.reading(side.other())
   lexicon = lists.lexicon(side)
+  close_up_pinned_elisions(edit base, lexicon)
   drifts = puzzle.drifts(side)
   all_pieces = pieces.pieces_of(base, drifts, lexicon)
   best = routes.best_routes(all_pieces, other, spare, count)
   scored_against: ProofOnly<Reading> = proof_only(other)
   scored_by: ProofOnly<Lexicon> = proof_only(lexicon)
   best.map(route => follow(route, all_pieces, base, drifts, side, spare, scored_against, scored_by))
+}
+
+// A pinned word isn't given an apostrophe. But if it's an elision already, it runs into the next.
+fn close_up_pinned_elisions(edit reading: Reading, lexicon: Lexicon) {
+  claim reading.letters == old reading.letters and reading.pins == old reading.pins
+  claim every at in 0..reading.gaps.size { reading.keeps_gap_of(old reading, at) }
+
+  letters = reading.plain_letters()
+  for pin in copy reading.pins {
+    invariant reading.letters == old reading.letters and reading.pins == old reading.pins
+    invariant every at in 0..reading.gaps.size { reading.keeps_gap_of(old reading, at) }
+
+    if lexicon.required_ending(letters, pin) is :elided { reading.close_up(pin.end) }
+  }
 }
 
 // Writes out the reading that a route stands for.
@@ -158,8 +173,7 @@ fn spell(
 
   current = base.letters[start..piece.end]
   word = match piece.kind {
-    :kept(letters) => copy letters
-    :listed(listed) => copy listed.letters
+    :kept(listed) | :listed(listed) => copy listed.letters
     _ if is_own => copy current
     else => current.map(letter => alphabet.bare_small(letter))
   }
@@ -174,7 +188,11 @@ fn gap_after(piece: Piece, start: Size, base: Reading, is_own: Bool) -> List<Mar
   claim piece.end == base.letters.size
     or (result.size > 0 and keeps_opening(result, base.gaps[piece.end]))
 
-  if is_own and piece.kind is not :listed(_) { return base.gaps[piece.end] }
-  ending: Ending = if piece.kind is :listed(word) { word.ending } else { :whole }
-  punctuation.after_new_word(base, Span { start, end: piece.end }, ending)
+  span = Span { start, end: piece.end }
+  match piece.kind {
+    :listed(word) => punctuation.after_new_word(base, span, word.ending)
+    _ if not is_own => punctuation.after_new_word(base, span, :whole)
+    :kept(word) => punctuation.after_own_word(base, piece.end, word.ending)
+    else => base.gaps[piece.end]
+  }
 }

@@ -114,8 +114,8 @@ test "an apostrophe isn't offered where it can't stand, or for a pinned word" {
   expect suggested_from("un un' amica", with_first_word_pinned("un amica")) == ["un amica"]
 }
 
-test "a word that stays keeps any other punctuation, and is left alone if it's listed one way" {
-  solution = each("un, amica", "un  amica", "un' amica", "un'«amica»", "di po ", "l amica", "di'po")
+test "a word that stays keeps any other punctuation, if it's listed without an apostrophe too" {
+  solution = each("un, amica", "un  amica", "un' amica", "un'«amica»", "di po ", "di'po")
   expect suggested_from("un un' amica po po' di l'", with_solution(solution))
     == [as_sentence(solution)]
 }
@@ -145,7 +145,7 @@ test "a solution's first letter is a capital, after any marks, stranded or not, 
     ("é rara", "É rara"),
     ("ǰ rara", "ǰ rara"),
     ("İ rara", "İ rara"),
-    ("ipod", "Ipod"),
+    ("ipod", "IPod"),
     ("ip od", "IPod"),
     ("cASE. di", "CASE. di"),
   )
@@ -156,4 +156,31 @@ test "a solution's first letter is a capital, after any marks, stranded or not, 
 test "a pinned first word is given no capital, and nor is the word after it" {
   expect suggested_from("case di amore", with_first_word_pinned("case diamore"))
     == ["case di amore"]
+}
+
+test "a word that's listed only with an apostrophe gets one, where it can stand" {
+  (solution, expected) = each(
+    ("l amica", "L'amica"),
+    ("l  amica", "L'  amica"),
+    ("l «amica»", "L' «amica»"),
+    ("l cane", "L cane"),
+    ("l' cane", "L' cane"),
+    ("po amica", "Po' amica"),
+    ("«po»", "«Po'»"),
+    ("po’", "Po’"),
+  )
+
+  expect suggested_from("l' po' amica", with_solution(solution)) == [expected]
+}
+
+test "a pinned word gets no apostrophe or capital, and only a listed elision loses its space" {
+  solution = each("l amica", "po amica", "po' amica", "d' amica", "un' amica", "l' cane", "roma")
+  expect suggested_from("l' po' un un' amica Roma", with_first_word_pinned(solution)) == [solution]
+}
+
+test "a word keeps the writer's capitals, and needs no more if any listed spelling has no others" {
+  (word, expected) =
+    each(("mariO", "MariO"), ("usa", "USA"), ("rosa", "rosa"), ("onu", "ONU"), ("Onu", "Onu"))
+  expect suggested_from("di Mario USA Rosa rosa ONU Onu", with_solution("Di {word}"))
+    == ["Di {expected}"]
 }
