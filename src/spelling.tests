@@ -133,3 +133,17 @@ test "a continuation gives the other reading its listed capitals and elisions, a
   elided.toggle_pin(:solution, Span { start: 0, end: 1 })
   expect continued(elided, "l'", "agnello") == ["L'agnello / L agnello"]
 }
+
+test "a word that's erased from the other reading leaves its neighbors' marks" {
+  (keys, expected) = each(
+    ("\tUN PO DI\r{backspace.repeat(3)}", "Un po'"),
+    ("«Amore» mite\t{backspace.repeat(4)}", "«Amore»"),
+    ("«Amore» mite{home}{pin}{end}\t{backspace.repeat(4)}", "«Amore»"),
+    ("Amore e «vita»\t{home}{right.repeat(5)}{delete}", "Amore «vita»"),
+    ("Amore e «vita»{pin}\t{home}{right.repeat(5)}{delete}", "Amore «vita»"),
+    ("Amore mite!\t{backspace.repeat(4)}", "Amore!"),
+    ("«Amore» mite{home}{pin}\t{right.repeat(5)}x{backspace}", "«Amore» mite"),
+  )
+
+  expect solution_of(desk_after(keys)) == expected
+}
