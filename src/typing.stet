@@ -137,6 +137,10 @@ pub fn Reading.follow_removal(edit self, at: Size) {
   require at < @letters.size
   claim @letters == (old @letters).without(at)
 
+  // **Only its own marks.** Those that close the word before and open the word after are kept.
+  claim at == 0 or @gaps[at].starts_with(closing_marks((old @gaps)[at]))
+  claim at == @letters.size or @gaps[at].ends_with(opening_marks((old @gaps)[at + 1]))
+
   if not is_word(@gaps, Span { start: at, end: at + 1 }) { return @remove_letter(at) }
   if @letters.size == 1 { return @replace_with_gap(at, []) }
 
@@ -151,6 +155,12 @@ pub fn Reading.follow_removal(edit self, at: Size) {
   keeps_both = if is_last { @has_pinned_closing(at) } else { @has_pinned_opening(at + 1) }
   @replace_with_gap(at, if keeps_both { before + after } else if is_last { after } else { before })
 }
+
+// The marks between two words that close the first: those before any space, or with no space, one.
+spec fn closing_marks(gap: [Mark]) -> [Mark] { gap[..gap.find(' ') else min(gap.size, 1)] }
+
+// Those that open the second: the marks after the last space, or with no space, all but one.
+spec fn opening_marks(gap: [Mark]) -> [Mark] { gap[min((gap.find_last(' ') else 0) + 1, gap.size)..] }
 
 // Puts a space wherever a capital meets a small letter.
 pub fn Reading.separate_capitals(edit self) {

@@ -1,4 +1,5 @@
 // Presses generated keys, and checks each one against what README.md and NOTES.md say that it does.
+import ./alphabet { text_of }
 import ./card { card }
 import ./desk as keys { Desk }
 import ./editor { Editor }
@@ -183,6 +184,40 @@ fn check_apostrophes(was: Reading, now: Reading, typing: Typing) {
   }
 }
 
+// The marks that touch a word. Between two words with no space, only the first closes the one
+// before.
+fn marks_around(reading: Reading, word: Span) -> (List<Char>, List<Char>) {
+  var opening = List<Char>(), closing = List<Char>()
+  for mark in reading.gaps[word.start] {
+    if mark == ' ' { opening.clear() } else { opening.push(mark) }
+  }
+
+  if word.start > 0 and not reading.gaps[word.start].has(' ') { _ = opening.remove(0) }
+  for mark in reading.gaps[word.end] {
+    if mark == ' ' { break }
+    closing.push(mark)
+  }
+
+  if word.end < reading.letters.size and not reading.gaps[word.end].has(' ') { closing.truncate(1) }
+  (opening, closing)
+}
+
+// When a letter is erased from the other reading, every other word keeps the marks around it. No
+// space is left at an end or beside another, unless there was one like it.
+fn check_marks_stay(was: Reading, now: Reading, at: Size) {
+  for word in was.words() {
+    moved = followed(word, :erase_letter(at), false) else continue
+    (opening, closing) = marks_around(was, word)
+    expect text_of(now.gaps[moved.start]).ends_with(text_of(opening))
+    expect text_of(now.gaps[moved.end]).starts_with(text_of(closing))
+  }
+
+  (before, after) = (was.text(), now.text())
+  expect after.count("  ") <= before.count("  ")
+  expect before.ends_with(" ") or not after.ends_with(" ")
+  expect after.starts_with(" ") == before.starts_with(" ") or now.letters.is_empty()
+}
+
 fn check_pins_follow(before: Editor, after: Editor, typing: Typing, screen: Str) {
   var has_unpinned = false
   for side in Side.all {
@@ -195,7 +230,10 @@ fn check_pins_follow(before: Editor, after: Editor, typing: Typing, screen: Str)
       expected.push(moved)
     }
 
-    if side != before.side() { check_apostrophes(was, now, typing) }
+    if side != before.side() {
+      check_apostrophes(was, now, typing)
+      if typing is :erase_letter(at) { check_marks_stay(was, now, at) }
+    }
 
     expect now.pins == expected
     if expected.size < was.pins.size { has_unpinned = true }
@@ -406,6 +444,38 @@ test "in every short solution, apostrophes stay with their words as the pictures
       var shorter = copy puzzle
       shorter.erase(:picture, Place { gap: at })
       check_apostrophes(puzzle.solution, shorter.solution, :erase_letter(at))
+      check_marks_stay(puzzle.solution, shorter.solution, at)
+    }
+  }
+}
+
+const marked_gaps: List<Text> = [" ", "» ", " «", "!» «'", "'«", ",", "' ", " - "]
+
+test "in every short phrase, no other word's marks are lost when a letter is erased" {
+  set_time_limit(120s)
+  (opening, closing) = each(("", ""), ("«", "»"), ("'", "' "))
+  written = Reading.parse("{opening}a{each(marked_gaps)}r{each(marked_gaps)}e{closing}")
+  bare = Reading.parse("are")
+  side = each(Side.all)
+  for pinned in 0..8 {
+    (picture, solution) = if side is :picture { (written, bare) } else { (bare, written) }
+    var puzzle = Puzzle.of(picture, solution, 4) else panic("they're the same")
+    for index, word in written.words() {
+      if (pinned >> index) % 2 == 1 { puzzle.toggle_pin(side, word) }
+    }
+
+    for at in 0..3 {
+      var shorter = copy puzzle
+      shorter.erase(side.other(), Place { gap: at })
+      check_marks_stay(written, shorter.reading(side), at)
+    }
+
+    // Nor is anything lost by typing a letter and erasing it.
+    for at in 0..=3 {
+      var same = copy puzzle
+      _ = same.insert(side.other(), Place { gap: at }, :letter('a'))
+      same.erase(side.other(), Place { gap: at })
+      expect same.reading(side).text() == written.text()
     }
   }
 }
