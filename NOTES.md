@@ -19,6 +19,7 @@
 13. The capital that begins a suggested solution changes no other letter, no accent, no word length and nothing in the picture reading.
 14. However busy the editor is when the terminal closes or a signal stops it, what I've seen of my puzzle is saved or rescued, if a file can be written.
 15. A suggested word's accents, capitals and apostrophe come from my lists or from how I wrote that same word, apart from added letters and the solution's first capital.
+16. Erasing a word from one reading never takes a mark from another word.
 
 ## Other rules
 Typing
@@ -26,7 +27,10 @@ Typing
 - A letter reaches the other reading at once, small and without its accent, and joins the word before it. That reading's spaces move only when the writer uses a suggestion.
 - Added letters and pinned words are always kept apart from their neighbors, by a space if nothing else.
 - Changing a pinned word's letters from either reading, or splitting it, unpins it and says so.
-- A pinned word keeps its apostrophe, as in l', po' or 'na, while the other reading is edited. A word that's erased from there takes its own apostrophes with it.
+- A pinned word keeps its apostrophe, as in l', po' or 'na, while the other reading is edited.
+- The marks that close a word are those before the first space after it, and those that open one, as in 'na or «re, are after the last space before it. With no space between two words, the first mark closes and the rest open. A mark between two spaces is no word's.
+- A word that's erased from the other reading takes its own apostrophes, or a closing quote that looks like one. It takes the other marks after it too, or if it's the last word, those before it. The rest of its marks stay, so "«Amore» «mite»" becomes "«Amore»»".
+- A letter that's typed in the other reading just after a pinned word or added letters comes before that word's closing marks. Erasing it gives them back, apart from an apostrophe after unpinned added letters.
 - There's one limit on added letters for the whole puzzle, and it starts at 4. The writer may type more, and is warned.
 
 Word lengths
@@ -55,7 +59,7 @@ Divisions
 - If such a word is unpinned and every listed spelling has a final apostrophe, it gets one straight after its letters, unless it has one or is stranded. Its other marks stay, so "po, di" becomes "po', di".
 - If such a word is unpinned and in the solution, and lacks a capital of every listed spelling, it gets those of the first that can stand there, and keeps its own. So "usa" becomes "USA".
 - An elided word that's listed only with its apostrophe, pinned or not, loses the space after that before a vowel or an h, if there's no other mark. So "l' «amore»" stays. A pinned word gets no apostrophe.
-- The marks that open a word, as in 'na or «re, are those after the last space before it. If there's no space, they're all but the first. They stay with a new word that starts there, since an apostrophe may be a quote.
+- The marks that open a word stay with a new word that starts there, since an apostrophe may be a quote.
 
 The capital
 - A suggested solution begins with a capital, among the divisions and when the pictures are continued, unless its first word is pinned. That's its first letter, whatever marks come before it, and even if it's stranded.

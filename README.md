@@ -92,6 +92,8 @@ names in its last message and never removes. When you open rosario.json, it tell
   punctuation, whether the puzzle was typed, changed by a suggestion or read from a file.
 - The word lengths, such as `(1'5 2 4)`, are those of the solution as it's written. Two are joined
   by an apostrophe exactly where their words have an apostrophe and no space between them.
+- When a word is erased from one reading, the step that drops it from the other keeps the marks that
+  close the word before it and open the word after it.
 - No suggested picture reading has more added letters than the limit.
 - Every suggested solution begins with a capital, unless its first word is pinned, you're continuing
   the solution itself, or the letter would lose its accent. Adding the capital changes nothing else.
@@ -135,8 +137,8 @@ Files:
 - Which continuations are listed, in what order, and how their new words are spelled and spaced.
   They're compared with a slow model that types every word that could come next. Also that a pinned
   word in the other reading keeps its apostrophe through a continuation.
-- What each key does: where a character and the cursor go, how pins and apostrophes follow an edit,
-  that Enter gives what the selected row showed, and what undo and redo bring back. Generated keys
+- What each key does: where a character and the cursor go, how pins and other marks follow an
+  edit, that Enter gives what the selected row showed, and what undo and redo bring back. Generated keys
   are checked against a model.
 - That the screen, the file and `--print` show the puzzle, its suggestions and its word lengths
   faithfully.

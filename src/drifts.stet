@@ -15,6 +15,11 @@ pub fn Drifts.is_own_word(self, reading: Reading, span: Span) -> Bool {
   is_word(reading.gaps, span) and not @all.any(drift => drift.word == span)
 }
 
+// Whether this letter's word has ever been spelled in this reading.
+pub fn Drifts.was_spelled(self, at: Size) -> Bool {
+  not @all.any(drift => has_letter(drift.word, at) and drift.spelled.is_empty())
+}
+
 // After a letter from the other reading has been put here. `was_inside` says whether that was in
 // the middle of a word.
 pub fn Drifts.follow_insertion(edit self, reading: Reading, at: Size, was_inside: Bool) {

@@ -1,7 +1,7 @@
 // The marks that follow a word in a suggestion.
 import ./alphabet { Mark, is_apostrophe }
 import ./lexicon { Ending }
-import ./reading { Reading, Span, is_word, keeps_opening }
+import ./reading { Reading, Span, is_word, keeps_opening, opening_start }
 
 // For a word that's spelled afresh. Punctuation stays wherever there's still a break, except that
 // an apostrophe belongs to its word. If the word hasn't moved, that's all that it loses.
@@ -15,7 +15,7 @@ pub fn after_new_word(reading: Reading, word: Span, ending: Ending) -> List<Mark
   has_moved = not is_word(reading.gaps, word)
 
   // The marks from here on open the next word, as in 'na, and stay with it.
-  var opening = min((current.find_last(' ') else 0) + 1, current.size)
+  var opening = opening_start(current)
   var first = 0
   while first < current.size and (first < opening or is_last) and is_apostrophe(current[first]) {
     first += 1

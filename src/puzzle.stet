@@ -172,8 +172,9 @@ fn erase_in(
 
   own_drifts.note_erased_letter(place.gap)
   own.remove_letter(place.gap)
+  was_spelled = other_drifts.was_spelled(place.gap)
   other_drifts.follow_removal(other, place.gap)
-  other.follow_removal(place.gap)
+  other.follow_removal(place.gap, was_spelled)
 }
 
 fn Puzzle.settle_drifts(edit self) {

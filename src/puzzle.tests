@@ -120,7 +120,7 @@ test "two pinned words both keep their apostrophes" {
 
 test "a word that's erased from the other reading doesn't take a pinned word's apostrophe" {
   (solution, word, at, expected) =
-    each(("l'a", 0, 1, "l'"), ("è 'na", 1, 0, " 'na"), ("d'oro", 1, 0, "oro"))
+    each(("l'a", 0, 1, "l'"), ("è 'na", 1, 0, "'na"), ("d'oro", 1, 0, "oro"))
 
   var puzzle = with_word_pinned(solution, word)
   puzzle.erase(:picture, Place { gap: at })

@@ -75,3 +75,6 @@ pub fn Reading.has_break(self, at: Int) -> Bool { 0 < at < @letters.size and @ga
 pub fn Reading.has_final_apostrophe(self, at: Size) -> Bool {
   @gaps[at].first() is some(mark) and is_apostrophe(mark)
 }
+
+// In a gap between two words, the marks from here on open the second, as in 'na or «re.
+pub fn opening_start(gap: [Mark]) -> Size { min((gap.find_last(' ') else 0) + 1, gap.size) }

@@ -131,9 +131,9 @@ fn Reading.make_room(edit self, at: Size) -> Place {
 }
 
 // Drops a letter that was erased in the other reading. If it was a whole word, its apostrophes go
-// with it, and so does one of its gaps, so that stray spaces don't pile up where nobody is typing.
-// A gap that has a pinned word's apostrophe stays.
-pub fn Reading.follow_removal(edit self, at: Size) {
+// with it, and so does its share of one gap, so that stray spaces don't pile up where nobody is
+// typing. `was_spelled` is false if that word was only ever typed in the other reading.
+pub fn Reading.follow_removal(edit self, at: Size, was_spelled: Bool) {
   require at < @letters.size
   claim @letters == (old @letters).without(at)
 
@@ -144,23 +144,29 @@ pub fn Reading.follow_removal(edit self, at: Size) {
   if not is_word(@gaps, Span { start: at, end: at + 1 }) { return @remove_letter(at) }
   if @letters.size == 1 { return @replace_with_gap(at, []) }
 
-  // The first mark belongs to the word before, and the last may belong to a pinned word after.
   var before = copy @gaps[at], after = copy @gaps[at + 1]
-  kept_before = if at > 0 { 1 } else { 0 }
-  kept_after = if @has_pinned_opening(at + 1) { 1 } else { 0 }
-  while before.size > kept_before and is_apostrophe(before[before.size - 1]) { _ = before.pop() }
-  while after.size > kept_after and is_apostrophe(after[0]) { after.remove(0) }
+  if at + 1 == @letters.size {
+    before.truncate(before.find(' ') else 1)
+    while after.first() is some(mark) and is_apostrophe(mark) { after.remove(0) }
+  } else if not was_spelled and at > 0 and before.last() == ' ' and not is_apostrophe(after[0]) {
+    // It came between the word before and that word's marks, with a space to keep them apart.
+    _ = before.pop()
+  } else {
+    own_start = if at == 0 { 0 } else { opening_start(before) }
+    while before.size > own_start and is_apostrophe(before[before.size - 1]) { _ = before.pop() }
+    after.remove_range(0, opening_start(after))
+  }
 
-  is_last = at + 1 == @letters.size
-  keeps_both = if is_last { @has_pinned_closing(at) } else { @has_pinned_opening(at + 1) }
-  @replace_with_gap(at, if keeps_both { before + after } else if is_last { after } else { before })
+  @replace_with_gap(at, before + after)
 }
 
 // The marks between two words that close the first: those before any space, or with no space, one.
 spec fn closing_marks(gap: [Mark]) -> [Mark] { gap[..gap.find(' ') else min(gap.size, 1)] }
 
 // Those that open the second: the marks after the last space, or with no space, all but one.
-spec fn opening_marks(gap: [Mark]) -> [Mark] { gap[min((gap.find_last(' ') else 0) + 1, gap.size)..] }
+spec fn opening_marks(gap: [Mark]) -> [Mark] {
+  gap[min((gap.find_last(' ') else 0) + 1, gap.size)..]
+}
 
 // Puts a space wherever a capital meets a small letter.
 pub fn Reading.separate_capitals(edit self) {
