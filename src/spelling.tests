@@ -147,3 +147,21 @@ test "a word that's erased from the other reading leaves its neighbors' marks" {
 
   expect solution_of(desk_after(keys)) == expected
 }
+
+test "a suggestion keeps a closing single quote, and puts no apostrophe beside it" {
+  (solution, expected) = each(
+    ("‘casediamore’", "‘Case di amore’"),
+    ("'casediamore'", "'Case di amore'"),
+    ("‘unpo’", "‘Un po’"),
+    ("‘lamore!’ e", "‘L'amore!’ e"),
+    ("‘L' amore’", "‘L'amore’"),
+    ("casediamore’", "Case di amore"),
+  )
+
+  expect offered(desk_after("{solution}\t"))[0] == expected
+}
+
+test "a continuation takes a closing single quote to the new end" {
+  expect continued(puzzle_of("amo re ", "‘Amore’"), "amore mite", "amo re remi tè")
+    .has("‘Amore mite’ / amo re MI tè")
+}
