@@ -2,7 +2,7 @@
 // written from NOTES.md, and calls none of the program's code for letters, lists or scores.
 import ./lexicon { WordLists }
 import ./puzzle { Puzzle, Side }
-import ./reading { Reading, Span }
+import ./reading { Place, Reading, Span }
 import ./review { Review, Score }
 import ./suggest { suggestions }
 
@@ -72,6 +72,7 @@ pub table Gap | marks: Str | whole: Str | elided: Str | truncated: Str {
   curly_close | "’ "       | " "        | "'"         | "' "
   comma       | ", "       | ", "       | "'"         | "', "
   quote       | " «"       | " «"       | "'«"        | "' «"
+  single      | " ‘"       | " ‘"       | "'‘"        | "' ‘"
   hyphen      | "-"        | "-"        | "'"         | "'-"
 }
 
@@ -129,6 +130,28 @@ fn Entry.line(self) -> Text {
 
 pub fn Entry.is_elided(self) -> Bool { @has_apostrophe and not bare(@spelling()).ends_with("a") }
 
+// The last apostrophe with no letter straight after it, if it comes after a word that opens with a
+// single quote.
+pub fn closing_quote(reading: Reading) -> Place? {
+  var found: Place? = none, is_open = false
+  for gap, marks in reading.gaps {
+    var opens = false
+    for offset, mark in marks {
+      has_letter_next = offset + 1 == marks.size and gap < reading.letters.size
+      if mark is '\'' | '’' and not has_letter_next {
+        found = if is_open { Place { gap, offset } } else { none }
+      }
+
+      if mark == ' ' { opens = false }
+      if mark is '\'' | '‘' and (gap == 0 or offset > 0) { opens = true }
+    }
+
+    if opens { is_open = true }
+  }
+
+  found
+}
+
 type Model {
   puzzle: Puzzle,
   side: Side,
@@ -174,7 +197,8 @@ fn Model.written(self, span: Span, is_added: Bool) -> List<Text> {
   entries = copy @listed.get(span) else []
   namesakes = @usable.filter(entry => bare(entry.spelling()) == bare(own))
   needs_apostrophe = not entries.is_empty() and namesakes.all(entry => entry.has_apostrophe)
-  is_elision = needs_apostrophe and entries[0].is_elided()
+  is_quoted = closing_quote(@current()) == Place { gap: span.end }
+  is_elision = needs_apostrophe and entries[0].is_elided() and not is_quoted
   if @current().pins.has(span) {
     return [own + if is_elision { closed_up(marks) } else { marks }]
   }
@@ -210,6 +234,18 @@ fn Model.written(self, span: Span, is_added: Bool) -> List<Text> {
       "'" | "’" => [word + " ", word + marks]
       else => [word + marks]
     }
+  }
+
+  // A closing quote stays as » would, which is everywhere but after a new elided word.
+  if is_quoted {
+    if entries.is_empty() { return [@cased(bare(own), is_added) + marks] }
+    elided = entries
+      .first_where(entry => entry.is_elided())
+      .map(entry => @cased(entry.spelling(), is_added) + "'")
+    other = entries
+      .first_where(entry => not entry.is_elided())
+      .map(entry => @cased(entry.spelling(), is_added) + marks)
+    return [elided, other].filter_map(way => way)
   }
 
   if choices.is_empty() {
@@ -354,7 +390,7 @@ test "a word is suggested rightly from any three of its spellings, before any ga
 
   word = spellings[0].spelling()
   own = each(word, upper(word), spellings[1].spelling(), "{word[..1]} {word[1..]}")
-  reading = Reading.parse(own + each(Gap.all).marks + each("", "a", "b"))
+  reading = Reading.parse(each("", "‘") + own + each(Gap.all).marks + each("", "a", "b"))
   puzzle = Puzzle.of(reading, reading, 1) else panic("they're the same")
   for one in spellings {
     for two in spellings {
@@ -387,4 +423,28 @@ test "a word after another is suggested rightly from one spelling, pinned or not
       }
     }
   }
+}
+
+test "a closing single quote is kept just where » would be, with no apostrophe put beside it" {
+  (opening, quote) = each(("‘", "’"), ("'", "'"), ("h «‘", "'"))
+  phrase = opening + each("ab", "a b", "ba", "b a", "h ab") + each("»", "» ", "!» ", "», ", "».")
+  lists = WordLists.new([], [each("ab ba h", "ab' ba' h", "ab ab' ba ba' b' a h")])
+  side = each(Side.all)
+  for next in ["", "a", "b"] {
+    if phrase.ends_with("»") and next != "" { continue }
+    (guillemet, single) = (phrase + next, phrase.replace("»", quote) + next)
+    var expected = List<Text>()
+    for text in suggested_for(guillemet, side, lists) {
+      expected.push_unique(as_single_quote(text, quote))
+    }
+
+    expect suggested_for(single, side, lists) == expected
+  }
+}
+
+fn as_single_quote(text: Str, quote: Str) -> Text { text.replace("'»", "»").replace("»", quote) }
+
+fn suggested_for(phrase: Str, side: Side, lists: WordLists) -> List<Text> {
+  puzzle = Puzzle.of(Reading.parse(phrase), Reading.parse(phrase), 1) else panic("they're the same")
+  suggestions(puzzle, side, lists, 300).map(suggestion => suggestion.text())
 }

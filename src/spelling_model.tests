@@ -5,7 +5,8 @@ import ./lexicon { WordLists }
 import ./puzzle { Puzzle, Side }
 import ./reading { Place, Reading, Span }
 import ./search_model {
-  Cells, Entry, Gap, Glyph, Limit, bare, lists_from, lower, puzzle_from, text_of, upper,
+  Cells, Entry, Gap, Glyph, Limit, bare, closing_quote, lists_from, lower, puzzle_from, text_of,
+  upper,
 }
 import ./suggest { suggestions }
 
@@ -87,12 +88,14 @@ fn Model.follow(edit self, take puzzle: Puzzle, side: Side, place: Place, is_apo
 fn Model.type_char(edit self, side: Side, place: Place, char: Char) {
   var puzzle = copy @puzzle
   _ = puzzle.insert(side, place, if char is ' ' | '\'' | ',' { :mark(char) } else { :letter(char) })
-  @follow(puzzle, side, place, char == '\'')
+  is_apostrophe = char == '\'' and closing_quote(puzzle.reading(side)) != place
+  @follow(puzzle, side, place, is_apostrophe)
 }
 
 fn Model.erase(edit self, side: Side, place: Place) {
   if place == @puzzle.reading(side).end() { return }
   is_apostrophe = @puzzle.reading(side).gaps[place.gap].get(place.offset) is some('\'' | '’')
+    and closing_quote(@puzzle.reading(side)) != place
   var puzzle = copy @puzzle
   puzzle.erase(side, place)
   @follow(puzzle, side, place, is_apostrophe)
@@ -175,6 +178,14 @@ fn Model.check_word(self, side: Side, suggestion: Reading, word: Span, entries: 
       is_unlisted = listed.all(entry => entry.is_elided()) and not now[skipped..].has(true)
       expect is_unlisted or from_lists.any(one => one[skipped..] == now[skipped..])
     }
+  }
+
+  // A closing quote stays, and stands in for any apostrophe.
+  if closing_quote(current) is some(quote)
+      and quote.gap == word.end
+      and current.gaps[word.end][..quote.offset].all(mark => mark is '\'' | '’') {
+    expect quote.offset > 0 or has_apostrophe(suggestion, word)
+    return
   }
 
   is_from_lists = listed.any(entry => entry.has_apostrophe == has_apostrophe(suggestion, word))
