@@ -59,6 +59,7 @@ Divisions
 - If such a word is unpinned and every listed spelling has a final apostrophe, it gets one straight after its letters, unless it has one or is stranded. Its other marks stay, so "po, di" becomes "po', di".
 - If such a word is unpinned and in the solution, and lacks a capital of every listed spelling, it gets those of the first that can stand there, and keeps its own. So "usa" becomes "USA".
 - An elided word that's listed only with its apostrophe, pinned or not, loses the space after that before a vowel or an h, if there's no other mark. So "l' «amore»" stays. A pinned word gets no apostrophe.
+- A closing single quote, as README.md defines it, is kept as » is. So it's dropped at a break that's removed, and after an elided word that has moved. It isn't an elision's apostrophe, so a space after it stays. Before one, a new word that's listed both ways is offered once, as it's first listed.
 - The marks that open a word stay with a new word that starts there, since an apostrophe may be a quote.
 
 The capital

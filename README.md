@@ -75,14 +75,19 @@ names in its last message and never removes. When you open rosario.json, it tell
   folder.
 - An opening apostrophe stays with a new word, since it may be a quote. So "la 'na ve" is divided
   again as "la 'nave".
+- A closing single quote looks like an apostrophe, so just one is recognized: the last ’ or ' that has
+  no letter straight after it, if its word or an earlier one opens with ‘ or '. Suggestions keep it
+  as they keep », and add no apostrophe beside it, so "‘unpo’" is offered as "‘Un po’". An earlier
+  closing quote counts as an apostrophe, and goes if its word changes. And in "'na rosa un po'", the
+  last apostrophe counts as a quote, and stays if "po" grows.
 - Added letters are chosen from left to right, and never hide a listed word, so a reading that would
   rank higher can be missing. With a limit of 4, "X re [zzzz]" is offered and "[x] re ZZZZ" isn't,
   though it strands fewer. Nor is "TRE" offered for "T re". To have such a reading, type it and pin
   its added letters.
 - A continuation changes the other reading just as typing it and using the first division would. So
   unless it's pinned, that reading's last word is spelled afresh from the lists. The punctuation
-  after it moves to the new end even if it's pinned, as in "«Amore mite»", unless it begins with the
-  pinned word's apostrophe.
+  after it moves to the new end even if it's pinned, as in "«Amore mite»", unless it begins with a ’
+  or ' straight after the pinned word.
 - The file doesn't say which words were changed from the other reading. After you reopen a puzzle,
   every spelling in it counts as yours.
 - A solution that begins with ǰ, ẖ, ẗ, ẘ or ẙ gets no capital, since it would lose its accent.

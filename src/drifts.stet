@@ -78,7 +78,9 @@ pub fn Drifts.note_mark(edit self, reading: Reading, place: Place) {
   @all.retain(drift => {
     is_split = drift.word.start < place.gap < drift.word.end
     not is_split
-      and not (place == Place { gap: drift.word.end } and reading.has_final_apostrophe(place.gap))
+      and not (place == Place { gap: drift.word.end }
+        and reading.has_final_apostrophe(place.gap)
+        and reading.closing_quote() != place)
   })
 }
 

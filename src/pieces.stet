@@ -2,7 +2,8 @@
 import ./alphabet { Letter, has_accent, in_case_of, initial, is_apostrophe, is_capital, plain }
 import ./drifts { Drifts }
 import ./lexicon { Ending, Lexicon, Word }
-import ./reading { Reading, Span }
+import ./punctuation { after_new_word }
+import ./reading { Place, Reading, Span }
 
 pub type Kind =
   | pinned
@@ -61,7 +62,9 @@ pub fn pieces_of(reading: Reading, drifts: Drifts, lexicon: Lexicon) -> List<Lis
   }
 
   letters = reading.plain_letters()
-  words = List.filled_by(letters.size, start => words_at(start, reading, drifts, letters, lexicon))
+  quote = reading.closing_quote()
+  words =
+    List.filled_by(letters.size, start => words_at(start, reading, drifts, quote, letters, lexicon))
   pieces = List.filled_by(letters.size, start => words[start] + leftovers_at(start, reading, words))
 
   // A word can follow anything.
@@ -82,6 +85,7 @@ fn words_at(
   start: Size,
   reading: Reading,
   drifts: Drifts,
+  quote: Place?,
   letters: [u8],
   lexicon: Lexicon,
 ) -> List<Piece> {
@@ -107,7 +111,7 @@ fn words_at(
 
   var pieces = List<Piece>()
   for end in start + 1..=min(reading.next_pinned(start), start + lexicon.longest) {
-    pieces.append(spellings_of(Span { start, end }, reading, drifts, letters, lexicon))
+    pieces.append(spellings_of(Span { start, end }, reading, drifts, quote, letters, lexicon))
   }
 
   pieces
@@ -119,6 +123,7 @@ fn spellings_of(
   span: Span,
   reading: Reading,
   drifts: Drifts,
+  quote: Place?,
   letters: [u8],
   lexicon: Lexicon,
 ) -> List<Piece> {
@@ -127,7 +132,14 @@ fn spellings_of(
   other = lexicon.find_other(letters, span, first.ending)
   if not drifts.is_own_word(reading, span) {
     var pieces: List<Piece> = [Piece { end, kind: :listed(first) }]
-    if other is some(word) { pieces.push(Piece { end, kind: :listed(word) }) }
+
+    // Before a closing quote, the two ways can look alike.
+    if other is some(word)
+        and after_new_word(reading, span, word.ending, quote)
+          != after_new_word(reading, span, first.ending, quote) {
+      pieces.push(Piece { end, kind: :listed(word) })
+    }
+
     return pieces
   }
 

@@ -165,3 +165,8 @@ test "a continuation takes a closing single quote to the new end" {
   expect continued(puzzle_of("amo re ", "‘Amore’"), "amore mite", "amo re remi tè")
     .has("‘Amore mite’ / amo re MI tè")
 }
+
+test "a word that grows keeps its closing quote, and typing one doesn't make its spelling hers" {
+  keys = each("‘Già’\tRA", "‘Già\tRA{shift_tab}’\t")
+  expect offered(desk_after(keys))[0] == "‘Giara’"
+}

@@ -8,7 +8,7 @@ import ./pieces { Piece, fits, is_of_its_kind }
 import ./punctuation
 import ./puzzle { Puzzle, Side }
 import ./ranking { Tally, capitals, tally_of, tally_up_to }
-import ./reading { Reading, Span, is_word, keeps_opening }
+import ./reading { Place, Reading, Span, is_word, keeps_opening }
 import ./routes { Route, progress }
 
 part proofs/suggest
@@ -78,11 +78,14 @@ fn close_up_pinned_elisions(edit reading: Reading, lexicon: Lexicon) {
   claim every at in 0..reading.gaps.size { reading.keeps_gap_of(old reading, at) }
 
   letters = reading.plain_letters()
+  quote = reading.closing_quote()
   for pin in copy reading.pins {
     invariant reading.letters == old reading.letters and reading.pins == old reading.pins
     invariant every at in 0..reading.gaps.size { reading.keeps_gap_of(old reading, at) }
 
-    if lexicon.required_ending(letters, pin) is :elided { reading.close_up(pin.end) }
+    if lexicon.required_ending(letters, pin) is :elided and quote != Place { gap: pin.end } {
+      reading.close_up(pin.end)
+    }
   }
 }
 
@@ -117,6 +120,7 @@ fn follow(
     == progress(route, all_pieces, other, room).tally
       .plus(Tally { added: if side is :picture { capitals(base.letters) } else { 0 } })
 
+  quote = base.closing_quote()
   var divided = copy base, start = 0, spare = room
   for taken, choice in route {
     invariant divided.plain_letters() == base.plain_letters() and divided.keeps_pins_of(base)
@@ -137,7 +141,7 @@ fn follow(
       word = spell(piece, start, base, side, is_own, is_added)
       if is_added { spare -= word.size }
       spec before = divided
-      divided.write_word(start, word, gap_after(piece, start, base, is_own))
+      divided.write_word(start, word, gap_after(piece, start, base, is_own, quote))
       proof if side is :picture { capitals_of_new_word(before.letters, start, word) }
       proof earlier_words_tally_alike(start, before, divided, side, other, lexicon)
     }
@@ -182,7 +186,7 @@ fn spell(
   if side is :picture { word.map(letter => alphabet.small(letter)) } else { word }
 }
 
-fn gap_after(piece: Piece, start: Size, base: Reading, is_own: Bool) -> List<Mark> {
+fn gap_after(piece: Piece, start: Size, base: Reading, is_own: Bool, quote: Place?) -> List<Mark> {
   proved require fits(piece, start, base)
   proved require not is_own or is_word(base.gaps, Span { start, end: piece.end })
   claim piece.end == base.letters.size
@@ -190,9 +194,9 @@ fn gap_after(piece: Piece, start: Size, base: Reading, is_own: Bool) -> List<Mar
 
   span = Span { start, end: piece.end }
   match piece.kind {
-    :listed(word) => punctuation.after_new_word(base, span, word.ending)
-    _ if not is_own => punctuation.after_new_word(base, span, :whole)
-    :kept(word) => punctuation.after_own_word(base, piece.end, word.ending)
+    :listed(word) => punctuation.after_new_word(base, span, word.ending, quote)
+    _ if not is_own => punctuation.after_new_word(base, span, :whole, quote)
+    :kept(word) => punctuation.after_own_word(base, piece.end, word.ending, quote)
     else => base.gaps[piece.end]
   }
 }
