@@ -65,13 +65,9 @@ fn Drifts.has_drifted(self, at: Size) -> Bool { @all.any(drift => has_letter(dri
 fn has_letter(word: Span, at: Size) -> Bool { word.start <= at < word.end }
 
 // A word that the writer edits in this reading is hers again. These three are for such edits.
-pub fn Drifts.note_typed_letter(edit self, at: Size) {
-  @all = @all.filter_map(drift => Drift { ..drift, word: try after_insertion(drift.word, at) })
-}
+pub fn Drifts.note_typed_letter(edit self, at: Size) { @move(word => after_insertion(word, at)) }
 
-pub fn Drifts.note_erased_letter(edit self, at: Size) {
-  @all = @all.filter_map(drift => Drift { ..drift, word: try after_removal(drift.word, at) })
-}
+pub fn Drifts.note_erased_letter(edit self, at: Size) { @move(word => after_removal(word, at)) }
 
 // The mark that follows this place has just been typed, or is about to be erased.
 pub fn Drifts.note_mark(edit self, reading: Reading, place: Place) {
@@ -82,6 +78,15 @@ pub fn Drifts.note_mark(edit self, reading: Reading, place: Place) {
         and reading.has_final_apostrophe(place.gap)
         and reading.closing_quote() != place)
   })
+}
+
+// Drops each word that has no new place. A paste comes here for each letter, so this copies
+// nothing.
+fn Drifts.move(edit self, new_place: fn(Span) -> Span?) {
+  earlier = replace(edit @all, [])
+  for drift in take earlier {
+    @all.push(Drift { word: new_place(drift.word) else continue, spelled: take drift.spelled })
+  }
 }
 
 // After any edit, drops the words that the writer has joined something to, and those that have

@@ -21,9 +21,8 @@ pub spec fn fits(piece: Piece, start: Int, reading: Reading) -> Bool {
   match piece.kind {
     :pinned => true
     :leftover => reading.is_unpinned(start, piece.end)
-    :kept(Word { letters, .. }) | :listed(Word { letters, .. }) => reading.is_unpinned(
-      start, piece.end,
-    ) and letters.map(letter => plain(letter)) == reading.plain_letters()[start..piece.end]
+    :kept(word) | :listed(word) => reading.is_unpinned(start, piece.end)
+      and word.letters.map(letter => plain(letter)) == reading.plain_letters()[start..piece.end]
   }
 }
 
@@ -150,11 +149,9 @@ fn spellings_of(
   }
 
   if not lexicon.has_capitals_within(own) {
-    own = List.filled_by(own.size, at => if is_capital(first.letters[at]) {
-      initial(own[at])
-    } else {
-      own[at]
-    })
+    for at, listed in first.letters {
+      if is_capital(listed) { own[at] = initial(own[at]) }
+    }
   }
 
   kept = Word { letters: own, ending: lexicon.required_ending(letters, span) }

@@ -15,19 +15,14 @@ pub fn after_new_word(reading: Reading, word: Span, ending: Ending, quote: Place
   is_last = word.end == reading.size()
   has_moved = not is_word(reading.gaps, word)
 
-  quote_offset = if quote is some(place) and place.gap == word.end {
-    place.offset
-  } else {
-    current.size
-  }
-
-  // The marks from here on open the next word, as in 'na, and stay with it.
-  var opening = opening_start(current), gap = List<Mark>()
-  if is_last and not current.has(' ') { opening = current.size }
+  // The marks from here on open the next word, as in 'na, and stay with it. At the end of the
+  // phrase there's no next word, unless she has begun one after a space.
+  opening = if is_last and not current.has(' ') { current.size } else { opening_start(current) }
+  var gap = List<Mark>()
   for offset, mark in current[..opening] {
     could_be_final = gap.is_empty() or (has_moved and current.has(' '))
-    if is_apostrophe(mark) and offset != quote_offset and could_be_final { continue }
-    gap.push(mark)
+    is_quote = quote == Place { gap: word.end, offset }
+    if is_quote or not (could_be_final and is_apostrophe(mark)) { gap.push(mark) }
   }
 
   if ending is :elided and (has_moved or gap.all(mark => mark == ' ')) {
@@ -39,7 +34,7 @@ pub fn after_new_word(reading: Reading, word: Span, ending: Ending, quote: Place
   is_quote_next = if gap.first() is some(mark) {
     is_apostrophe(mark)
   } else {
-    quote_offset == opening and opening < current.size
+    opening < current.size and quote == Place { gap: word.end, offset: opening }
   }
 
   if ending is not :whole and not is_quote_next { gap.insert(0, '\'') }
