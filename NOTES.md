@@ -45,6 +45,7 @@ Word lists
 - A word that ends in a consonant and an apostrophe, such as l', is used only before a vowel or an h.
 
 Divisions
+- Enter uses the selected row even if the screen is too small to show it.
 - The best 50 are listed. One is ticked only if using it would change nothing, not even a capital.
 - A stranded letter is one that's in no listed or pinned word, and isn't an added letter. Suggestions may have some, to show where a word is missing, and those come last.
 - The letters left between two words never contain a whole listed word. To have RE as added letters when "re" is a picture, type it and pin it.
@@ -66,6 +67,7 @@ The capital
 - A suggested solution begins with a capital, among the divisions and when the pictures are continued, unless its first word is pinned. That's its first letter, whatever marks come before it, and even if it's stranded.
 - Continuing the solution itself adds no capital, so "amore " goes on to "amore mite".
 - The letter keeps its accent, so "è" becomes "È". The five that have no capital with their accent (ǰ, ẖ, ẗ, ẘ and ẙ) stay small, by rule 13.
+- Once it's used, the capital is hers, and stays if she types another word before it.
 - The capital isn't an added letter, and has no part in the ranking. Using a division that changes only the capital is a change like any other.
 - Typing, opening, saving and `--print` add no capital.
 
@@ -85,6 +87,8 @@ Continuations
 Saving
 - Ctrl-Q and Ctrl-C ask before leaving unsaved changes. If the terminal closes or a signal stops the program, they're saved if they can be, and the keys that the screen hasn't shown yet may be dropped.
 - A file that another program has changed isn't replaced, and one that it has deleted isn't made again. After any failed save, the puzzle counts as unsaved until a save succeeds. If none does, it's rescued as it stands and printed on quitting, even if the writer chooses not to save, and the exit code is 1.
+- Opening doesn't check that the puzzle's folder exists, and quitting with nothing unsaved doesn't check that the file still holds it.
+- A rescue file has the usual permissions for a new file, whatever the puzzle's are.
 - Besides the puzzle, the program may write only files with `.rescue` in their names, in the working folder and up to 16 folders from the root. If a puzzle's rescue file would be elsewhere, there's a warning on opening.
 - On opening, only `PUZZLE.rescue` is looked for, and not the numbered ones. It's mentioned even if the puzzle's own file can't be opened, but not by `--print`.
 - The file is JSON. One whose readings differ, or that has an unknown field, isn't opened. Its word lengths are always counted again.

@@ -41,8 +41,8 @@ word, `═` a pinned one, `+` added letters, and `?` stranded letters, which mak
 Divisions are ranked by fewest stranded letters, then fewest shared breaks, added letters and
 words. An unpinned word that's listed both with and without a final apostrophe is offered both ways,
 as in "un amica" and "un'amica", and one that's listed only with an accent, a final apostrophe or,
-in the solution, a capital is given it. A listed elision runs into the next word even if it's pinned,
-so "L' amore" is offered as "L'amore". NOTES.md has the smaller rules.
+in the solution, a capital is given it. An elision that's listed only that way runs into the next
+word even if it's pinned, so "L' amore" is offered as "L'amore". NOTES.md has the smaller rules.
 
 Your own spellings stay. But while edits in the other reading have changed a word's letters, it's
 suggested as a new word would be, without the old accent, capital or final apostrophe. So "tè" grows
@@ -97,8 +97,8 @@ names in its last message and never removes. When you open rosario.json, it tell
   punctuation, whether the puzzle was typed, changed by a suggestion or read from a file.
 - The word lengths, such as `(1'5 2 4)`, are those of the solution as it's written. Two are joined
   by an apostrophe exactly where their words have an apostrophe and no space between them.
-- When a word is erased from one reading, the step that drops it from the other keeps the marks that
-  close the word before it and open the word after it.
+- Dropping a word that was erased in the other reading keeps the marks that close the word before
+  it and open the word after it.
 - No suggested picture reading has more added letters than the limit.
 - Every suggested solution begins with a capital, unless its first word is pinned, you're continuing
   the solution itself, or the letter would lose its accent. Adding the capital changes nothing else.
@@ -142,9 +142,9 @@ Files:
 - Which continuations are listed, in what order, and how their new words are spelled and spaced.
   They're compared with a slow model that types every word that could come next. Also that a pinned
   word in the other reading keeps its apostrophe through a continuation.
-- What each key does: where a character and the cursor go, how pins and other marks follow an
-  edit, that Enter gives what the selected row showed, and what undo and redo bring back. Generated keys
-  are checked against a model.
+- What each key does: where a character and the cursor go, how pins and marks follow an edit, that
+  Enter gives what the selected row showed, and what undo and redo bring back. Generated keys are
+  checked against a model.
 - That the screen, the file and `--print` show the puzzle, its suggestions and its word lengths
   faithfully.
 - That a saved puzzle opens as it was left, even after disk faults or a power cut, and that the
@@ -168,4 +168,5 @@ With 100,000 words, 5,000 pictures, 60 letters and a limit of 8, continuations t
 key, or 0.5 s if the lists give every one of them a division. test/continuing.py runs both cases.
 With a million words and 2,800 letters, Ctrl-N takes 1.2 s and later keys up to 1 s. Each of the 50
 that are listed needs its own search for a division, so with a limit of 2,800 as well, a key takes
-20 s or more.
+20 s or more. With a whole dictionary as the picture list, continuing the pictures takes seconds a
+key, or half a minute with a million words.

@@ -1,5 +1,8 @@
 # Reviews
 
+The bugs below have been fixed, apart from the first review's fourth, which is now in README.md's
+Limits. The owner has settled the questions as the editor behaved.
+
 ## 2027-01-09, at 8b9b99e
 
 Tried on the built program, in a terminal: pins beside new words, quotes, apostrophes, accents and
