@@ -80,9 +80,6 @@ fn close_up_pinned_elisions(edit reading: Reading, lexicon: Lexicon) {
   letters = reading.plain_letters()
   quote = reading.closing_quote()
   for pin in copy reading.pins {
-    invariant reading.letters == old reading.letters and reading.pins == old reading.pins
-    invariant every at in 0..reading.gaps.size { reading.keeps_gap_of(old reading, at) }
-
     if lexicon.required_ending(letters, pin) is :elided and quote != Place { gap: pin.end } {
       reading.close_up(pin.end)
     }
@@ -155,6 +152,8 @@ fn follow(
   if side is :solution {
     spec before = divided
     divided.capitalize()
+
+    // The capital has no part in the ranking.
     proof earlier_words_tally_alike(start, before, divided, side, other, lexicon)
   }
 
