@@ -71,8 +71,14 @@ names in its last message and never removes. When you open rosario.json, it tell
 - If no rescue file can be written either, as when the disk is full or the folder is gone or
   read-only, the editor says so and only prints the puzzle. If the terminal has closed, the work is
   then lost.
+- A puzzle whose folder doesn't exist opens, but can't be saved or rescued.
 - A puzzle that's more than 16 folders from the root is rescued only if you start the editor in its
   folder.
+- Opening a puzzle mentions only its first rescue file, and not the numbered ones. A rescue file has
+  the usual permissions for a new file, whatever its puzzle's are.
+- Quitting with nothing unsaved doesn't check that the file still holds your puzzle.
+- A suggestion can drop one of a pair of brackets, as when "Io (amo) re" is offered as "Io (amore".
+  Erasing a last word from the other reading can leave its marks behind, as in "Ciao,.".
 - An opening apostrophe stays with a new word, since it may be a quote. So "la 'na ve" is divided
   again as "la 'nave".
 - A closing single quote looks like an apostrophe, so just one is recognized: the last ’ or ' that has

@@ -1,6 +1,6 @@
 // Compares the continuations with a slow model, which types every word that could come next and
-// looks at the divisions that are then offered. It's written from NOTES.md, and calls none of the
-// program's code for continuations.
+// looks at the divisions that are then offered. It's written from README.md and NOTES.md, and calls
+// none of the program's code for continuations.
 import ./alphabet
 import ./continuations { continuations }
 import ./lexicon { WordLists }

@@ -1,5 +1,6 @@
 // Compares the search with a slow model, which tries every way to place the spaces. The model is
-// written from NOTES.md, and calls none of the program's code for letters, lists or scores.
+// written from README.md and NOTES.md, and calls none of the program's code for letters, lists or
+// scores.
 import ./lexicon { WordLists }
 import ./puzzle { Puzzle, Side }
 import ./reading { Place, Reading, Span }

@@ -1,6 +1,6 @@
 // Makes generated edits in both readings, remembers how the writer spelled each word, and checks
 // where every accent, capital and apostrophe in the suggestions comes from. It's written from
-// NOTES.md, and calls none of the program's code for spelling.
+// README.md and NOTES.md, and calls none of the program's code for spelling.
 import ./lexicon { WordLists }
 import ./puzzle { Puzzle, Side }
 import ./reading { Place, Reading, Span }
