@@ -3,9 +3,9 @@
 // none of the program's code for continuations.
 import ./alphabet
 import ./continuations { continuations }
+import ./fixtures { puzzle_of }
 import ./lexicon { WordLists }
 import ./puzzle { Puzzle, Side }
-import ./reading { Reading }
 import ./review { Review }
 import ./search_model {
   Cells, Entry, Gap, Glyph, Limit, bare, lists_from, lower, puzzle_from, text_of, upper,
@@ -166,12 +166,7 @@ test "the continuations are the best of all that could be typed, in order" (
 test "a word goes on rightly after any gap, in either reading, whether or not the last is pinned" {
   set_time_limit(120s)
   last = each("ba", "ab", "B", "b")
-  var puzzle = Puzzle.of(
-    Reading.parse(last + each(Gap.all).marks),
-    Reading.parse(last + each(Gap.all).marks),
-    3,
-  ) else panic("they have the same letters")
-
+  var puzzle = puzzle_of(last + each(Gap.all).marks, last + each(Gap.all).marks, 3)
   for side in Side.all {
     if each(false, true) { puzzle.toggle_pin(side, puzzle.reading(side).words()[0]) }
   }

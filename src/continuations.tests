@@ -1,8 +1,4 @@
-import ./reading { Reading }
-
-fn puzzle_of(picture: Str, solution: Str, added_limit: Size) -> Puzzle {
-  Puzzle.of(Reading.parse(picture), Reading.parse(solution), added_limit) else panic("they differ")
-}
+import ./fixtures { puzzle_of, starter_lists }
 
 // Each is written as the reading that goes on, a slash, and the other reading.
 fn listed(puzzle: Puzzle, side: Side, lists: WordLists) -> List<Text> {
@@ -102,12 +98,8 @@ test "an empty puzzle has no continuations" {
   expect listed(puzzle_of("", each("", "« "), 4), each(Side.all), lists).is_empty()
 }
 
-const starter_words: Str = embed "../lists/words.txt"
-const starter_pictures: Str = embed "../lists/pictures.txt"
-
 test "the starter lists go on from rosa RI oro" {
-  lists = WordLists.new([starter_words], [starter_pictures])
-  found = listed(puzzle_of("rosa RI oro ", "rosarioro", 4), :picture, lists)
+  found = listed(puzzle_of("rosa RI oro ", "rosarioro", 4), :picture, starter_lists())
   expect found.size == 50
   expect found[..2] == ["rosa RI oro mani / Rosario romani", "rosa RI oro mano / Rosario romano"]
 }

@@ -24,9 +24,17 @@ pub const switch_list = "\x0e"
 
 pub data Desk { editor: Editor, session: ui.Session }
 
-pub fn Desk.new(columns: Int = 80, rows: Int = 24, puzzle: Puzzle = Puzzle.new()) -> Desk {
-  lists = WordLists.new(["rosario romano di l' amore"], ["rosa rio oro mano re mare amo"])
+pub fn Desk.new(
+  puzzle: Puzzle = Puzzle.new(),
+  lists: WordLists = short_lists(),
+  columns: Int = 80,
+  rows: Int = 24,
+) -> Desk {
   Desk { editor: Editor.new(puzzle, lists), session: ui.Session.new((columns, rows)) }
+}
+
+fn short_lists() -> WordLists {
+  WordLists.new(["rosario romano di l' amore"], ["rosa rio oro mano re mare amo"])
 }
 
 pub fn Desk.press(edit self, keys: Str) -> Frame {

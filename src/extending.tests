@@ -1,8 +1,5 @@
+import ./fixtures { puzzle_of }
 import ./reading { Span }
-
-fn puzzle_of(picture: Str, solution: Str, added_limit: Size = 4) -> Puzzle {
-  Puzzle.of(Reading.parse(picture), Reading.parse(solution), added_limit) else panic("they differ")
-}
 
 // Returns the reading after going on with the one word in this list.
 fn written(reading: Reading, side: Side, added: Str, list: Str) -> Text {

@@ -1,5 +1,6 @@
 // Compares the forecast with what the search for divisions really finds.
 import random
+import ./fixtures { both_readings, puzzle_of }
 import ./lexicon { WordLists }
 import ./puzzle { Puzzle, Side }
 import ./review { Review }
@@ -24,13 +25,13 @@ fn check_forecast(puzzle: Puzzle, side: Side, list: Str, typed: Size) {
 }
 
 // Returns the text with a space after each letter whose bit is set.
-fn spaced(letters: Str, bits: Int) -> Reading {
+fn spaced(letters: Str, bits: Int) -> Text {
   var text = ""
   for at, letter in letters.char_list() {
     text.add(if (bits >> at) % 2 == 1 { "{letter} " } else { "{letter}" })
   }
 
-  Reading.parse(text) catch _ { panic("these are all letters") }
+  text
 }
 
 // Returns `size` letters, which are a or b by the bits of a number.
@@ -58,9 +59,7 @@ test "the forecast is the score of the first division, if that strands nothing" 
     typed = rng.below(10)
     letters = letters_of(rng.below(1 << 16), typed + 1 + rng.below(6))
     (picture, solution) = (rng.below(1 << typed), rng.below(1 << typed))
-    var puzzle = Puzzle.of(spaced(letters, picture), spaced(letters, solution), limit)
-      else panic("they have the same letters")
-
+    var puzzle = puzzle_of(spaced(letters, picture), spaced(letters, solution), limit)
     for side in Side.all {
       for word in copy puzzle.reading(side).words() {
         if word.end <= typed and rng.below(5) == 0 { puzzle.toggle_pin(side, word) }
@@ -72,9 +71,7 @@ test "the forecast is the score of the first division, if that strands nothing" 
 }
 
 fn check_pictures(solution: Str, list: Str, limit: Size, typed: Size) {
-  reading = Reading.parse(solution)
-  puzzle = Puzzle.of(reading, reading, limit) else panic("they're the same")
-  check_forecast(puzzle, :picture, list, typed)
+  check_forecast(both_readings(solution, limit), :picture, list, typed)
 }
 
 test "a division that shares a break is remembered, in case the last word needs its spare letters" {

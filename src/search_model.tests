@@ -1,6 +1,7 @@
 // Compares the search with a slow model, which tries every way to place the spaces. The model is
 // written from README.md and NOTES.md, and calls none of the program's code for letters, lists or
 // scores.
+import ./fixtures { both_readings }
 import ./lexicon { WordLists }
 import ./puzzle { Puzzle, Side }
 import ./reading { Place, Reading, Span }
@@ -391,8 +392,7 @@ test "a word is suggested rightly from any three of its spellings, before any ga
 
   word = spellings[0].spelling()
   own = each(word, upper(word), spellings[1].spelling(), "{word[..1]} {word[1..]}")
-  reading = Reading.parse(each("", "‘") + own + each(Gap.all).marks + each("", "a", "b"))
-  puzzle = Puzzle.of(reading, reading, 1) else panic("they're the same")
+  puzzle = both_readings(each("", "‘") + own + each(Gap.all).marks + each("", "a", "b"), 1)
   for one in spellings {
     for two in spellings {
       for three in spellings { check_against_model(puzzle, [one, two, three]) }
@@ -416,8 +416,7 @@ test "a word after another is suggested rightly from one spelling, pinned or not
   for own in [bare(entry.spelling()), with_first_capital(bare(entry.spelling()))] {
     for gap in Gap.all {
       for next in ["", "a", "b", "h"] {
-        reading = Reading.parse("h {own}{gap.marks}{next}")
-        var puzzle = Puzzle.of(reading, reading, 1) else panic("they're the same")
+        var puzzle = both_readings("h {own}{gap.marks}{next}", 1)
         check_against_model(puzzle, [entry])
         for side in Side.all { puzzle.toggle_pin(side, puzzle.reading(side).words()[1]) }
         check_against_model(puzzle, [entry])
@@ -446,6 +445,5 @@ test "a closing single quote is kept just where » would be, with no apostrophe 
 fn as_single_quote(text: Str, quote: Str) -> Text { text.replace("'»", "»").replace("»", quote) }
 
 fn suggested_for(phrase: Str, side: Side, lists: WordLists) -> List<Text> {
-  puzzle = Puzzle.of(Reading.parse(phrase), Reading.parse(phrase), 1) else panic("they're the same")
-  suggestions(puzzle, side, lists, 300).map(suggestion => suggestion.text())
+  suggestions(both_readings(phrase, 1), side, lists, 300).map(suggestion => suggestion.text())
 }

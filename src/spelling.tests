@@ -1,17 +1,13 @@
 // How words are spelled and punctuated as the writer goes between the readings, with the starter
 // lists.
 import ./desk { Desk, backspace, delete, end, home, left, pin, right, shift_tab, switch_list, undo }
-import ./editor { Editor }
+import ./fixtures { puzzle_of, starter_lists }
 import ./lexicon { WordLists }
 import ./puzzle { Puzzle }
-import ./reading { Reading, Span }
-
-const starter_words: Str = embed "../lists/words.txt"
-const starter_pictures: Str = embed "../lists/pictures.txt"
+import ./reading { Span }
 
 fn desk_after(keys: Str) -> Desk {
-  var desk = Desk.new()
-  desk.editor = Editor.new(Puzzle.new(), WordLists.new([starter_words], [starter_pictures]))
+  var desk = Desk.new(lists: starter_lists())
   _ = desk.press(keys)
   desk
 }
@@ -113,15 +109,10 @@ test "a word gets the apostrophe or capital that it's listed with, and pins stay
   expect desk.editor.puzzle().solution.pins == pins and pins.size == keys.count(pin)
 }
 
-fn continued(take puzzle: Puzzle, words: Str, pictures: Str) -> List<Text> {
-  var desk = Desk.new()
-  desk.editor = Editor.new(puzzle, WordLists.new([words], [pictures]))
+fn continued(puzzle: Puzzle, words: Str, pictures: Str) -> List<Text> {
+  var desk = Desk.new(puzzle, WordLists.new([words], [pictures]))
   _ = desk.press("\t{switch_list}")
   offered(desk)
-}
-
-fn puzzle_of(pictures: Str, solution: Str) -> Puzzle {
-  Puzzle.of(Reading.parse(pictures), Reading.parse(solution), 4) else panic("they differ")
 }
 
 test "a continuation gives the other reading its listed capitals and elisions, after a pin" {

@@ -1,6 +1,7 @@
 // Makes generated edits in both readings, remembers how the writer spelled each word, and checks
 // where every accent, capital and apostrophe in the suggestions comes from. It's written from
 // README.md and NOTES.md, and calls none of the program's code for spelling.
+import ./fixtures { both_readings }
 import ./lexicon { WordLists }
 import ./puzzle { Puzzle, Side }
 import ./reading { Place, Reading, Span }
@@ -229,8 +230,7 @@ const plain_a = Glyph { letter: 0, has_accent: false, is_capital: false }
 // Random edits seldom come back to the same word.
 test "a word is spelled rightly after any three edits around it" {
   set_time_limit(120s)
-  reading = Reading.parse(each("ÀḂ' à", "àa, Ḃ"))
-  puzzle = Puzzle.of(reading, reading, 4) else panic("they're the same")
+  puzzle = both_readings(each("ÀḂ' à", "àa, Ḃ"))
   entries = [[0], [1], [0, 0], [0, 1], [0, 1, 0], [0, 0, 1]].map(letters => Entry {
     glyphs: letters.map(letter => Glyph { ..plain_a, letter: u8(letter) }),
     has_apostrophe: false,

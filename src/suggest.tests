@@ -1,9 +1,7 @@
+import ./fixtures { both_readings, puzzle_of }
+
 const words = "rosario romano case di amore l' un po' città Roma alta"
 const pictures = "rosa oro mano sedia re amo Caffè"
-
-fn puzzle_of(picture: Str, solution: Str, added_limit: Size = 4) -> Puzzle {
-  Puzzle.of(Reading.parse(picture), Reading.parse(solution), added_limit) else panic("they differ")
-}
 
 fn suggested(puzzle: Puzzle, side: Side) -> List<Text> {
   suggestions(puzzle, side, WordLists.new([words], [pictures]), 50).map(found => found.text())
@@ -47,14 +45,14 @@ test "a pinned word keeps its apostrophe when its neighbors are divided again" {
     ("unpo ’na", 1, "Un po' ’na"),
   )
 
-  var puzzle = puzzle_of(phrase, phrase)
+  var puzzle = both_readings(phrase)
   puzzle.toggle_pin(:solution, puzzle.solution.words()[word])
   expect suggested(puzzle, :solution)[0] == expected
 }
 
 test "a word that stays keeps the marks that open it, though the word before it moves" {
   (phrase, expected) = each(("ro sa 'un", "Rosa 'un"), ("dil «amore»", "Di l'«amore»"))
-  expect suggested(puzzle_of(phrase, phrase), :solution)[0] == expected
+  expect suggested(both_readings(phrase), :solution)[0] == expected
 }
 
 test "added letters that stay keep their accents" {

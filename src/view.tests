@@ -3,6 +3,7 @@ import ./desk {
   Desk, backspace, delete, down, end, home, left, page_down, page_up, pin, redo, right, shift_tab,
   switch_list, undo,
 }
+import ./fixtures { puzzle_of, starter_lists }
 import ./lexicon { WordLists }
 import ./reading { Span }
 
@@ -91,8 +92,7 @@ test "the suggestion that's in use is ticked, and stays selected" {
 }
 
 test "un amica and un'amica are both offered, before and after one is used" {
-  var desk = Desk.new()
-  desk.editor = Editor.new(Puzzle.new(), WordLists.new(["un un' amica"], ["cane"]))
+  var desk = Desk.new(lists: WordLists.new(["un un' amica"], ["cane"]))
   before = desk.press("unamica\t").text()
   expect before.contains("Un amica") and before.contains("Un'amica")
 
@@ -150,7 +150,7 @@ test "a long line scrolls to keep the cursor in view" {
 }
 
 test "a screen of any size can be drawn" (columns: u8, rows: u8) {
-  var desk = Desk.new(Int(columns), Int(rows))
+  var desk = Desk.new(columns: Int(columns), rows: Int(rows))
   _ = desk.press("Rosario romano\t")
   _ = desk.press(" {switch_list}")
 }
@@ -166,18 +166,9 @@ test "a very long paste is answered, wherever it goes, and can be undone" {
   expect desk.editor.puzzle() == before
 }
 
-fn desk_with(pictures: Str, solution: Str, added_limit: Size, lists: WordLists) -> Desk {
-  puzzle = Puzzle.of(Reading.parse(pictures), Reading.parse(solution), added_limit)
-    else panic("they differ")
-
-  var desk = Desk.new()
-  desk.editor = Editor.new(puzzle, lists)
-  desk
-}
-
 fn amore_desk(pictures: Str, solution: Str, added_limit: Size) -> Desk {
   lists = WordLists.new(["amore mite momento morte"], ["amo re remi remo tè mento"])
-  desk_with(pictures, solution, added_limit, lists)
+  Desk.new(puzzle_of(pictures, solution, added_limit), lists)
 }
 
 fn Desk.readings(self) -> Text {
@@ -235,12 +226,12 @@ test "pinned words are still pinned after a continuation" {
 
 test "a continuation after an elided word keeps the elision in the word lengths" {
   lists = WordLists.new(["l' all' una ira amare ago"], ["luna lira lago lama re"])
-  var desk = desk_with("l", "L'", 4, lists)
+  var desk = Desk.new(puzzle_of("l", "L'"), lists)
   expect desk.press("{switch_list}\r").text().contains("Rebus (1'5)")
 }
 
 test "the continuations follow the limit" {
-  var desk = desk_with("cit", "Cit", 3, WordLists.new(["città"], ["tà"]))
+  var desk = Desk.new(puzzle_of("cit", "Cit", 3), WordLists.new(["città"], ["tà"]))
   expect selected_row(desk.press(switch_list)) == "Città CIT tà 0 3"
   expect desk.press(page_down).text().contains("There are no continuations.")
 }
@@ -252,7 +243,7 @@ test "a continuation that doesn't fit its row loses its beginning" {
 }
 
 fn case_desk(pictures: Str, solution: Str) -> Desk {
-  desk_with(pictures, solution, 4, WordLists.new(["case di amore"], ["sedia re"]))
+  Desk.new(puzzle_of(pictures, solution), WordLists.new(["case di amore"], ["sedia re"]))
 }
 
 // Returns the rows of suggestions, with single spaces between their columns.
@@ -302,22 +293,18 @@ test "the solution's capital isn't an added letter" {
 }
 
 test "the capital keeps its accent" {
-  var desk = desk_with("era RA", "erara", 4, WordLists.new(["è rara"], ["era"]))
+  var desk = Desk.new(puzzle_of("era RA", "erara"), WordLists.new(["è rara"], ["era"]))
   expect rows(desk.press("\t")) == ["È rara 0 0", "Era [ra] 2 1"]
   expect desk.press("\r").text().contains("Rebus (1 4)") and desk.readings() == "È rara / era RA"
 }
 
 test "the word after an elided first word gets no capital" {
-  var desk = desk_with("luna", "luna", 4, WordLists.new(["l' una"], ["luna"]))
+  var desk = Desk.new(puzzle_of("luna", "luna"), WordLists.new(["l' una"], ["luna"]))
   expect rows(desk.press("\t")) == ["Luna 0 0", "L'una 0 0"]
 }
 
-const starter_words: Str = embed "../lists/words.txt"
-const starter_pictures: Str = embed "../lists/pictures.txt"
-
 test "continuing the pictures gives a solution with a capital" {
-  lists = WordLists.new([starter_words], [starter_pictures])
-  var desk = desk_with("rosa RI oro ", "rosarioro", 4, lists)
+  var desk = Desk.new(puzzle_of("rosa RI oro ", "rosarioro"), starter_lists())
   listed = rows(desk.press("\t{switch_list}"))
   solutions = ["Rosario romani", "Rosario romano", "Rosario rosa lame", "Rosario Roma re"]
   for at, solution in solutions { expect listed[at].contains(" {solution} ") }
@@ -327,7 +314,7 @@ test "continuing the pictures gives a solution with a capital" {
 }
 
 fn mite_desk(solution: Str) -> Desk {
-  desk_with("amo re ", solution, 4, WordLists.new(["amore mite"], ["amo re remi tè"]))
+  Desk.new(puzzle_of("amo re ", solution), WordLists.new(["amore mite"], ["amo re remi tè"]))
 }
 
 test "continuing the pictures doesn't take away the solution's capital" {
