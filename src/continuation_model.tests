@@ -4,12 +4,11 @@
 import ./alphabet
 import ./continuations { continuations }
 import ./fixtures { puzzle_of }
+import ./generators { Cells, Entry, Gap, Glyph, Limit, lists_from, puzzle_from }
 import ./lexicon { WordLists }
+import ./model_text { bare, lower, text_of, upper }
 import ./puzzle { Puzzle, Side }
 import ./review { Review }
-import ./search_model {
-  Cells, Entry, Gap, Glyph, Limit, bare, lists_from, lower, puzzle_from, text_of, upper,
-}
 import ./suggest { suggestions }
 import ./trie { Trie }
 

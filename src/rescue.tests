@@ -3,9 +3,9 @@
 import server/scenarios {
   becomes_true, main_host, power_loss, remove_file, set_disk_fault, write_file,
 }
+import ./hosted { has_answered, open_editor, screen }
 import ./main
 import ./puzzle_file
-import ./scenes { has_answered, open_editor, screen }
 
 type Event = type_a_letter | save | save_to_full_disk | file_is_changed | file_is_deleted
 type Events = List<Event> where it.size <= 6

@@ -1,27 +1,10 @@
 // These run the real program on a simulated machine, beside another copy or through power cuts.
-import extra/tui
 import server/scenarios {
-  HostProcess, becomes_true, power_loss, read_file, remove_file, run_command, start_command,
-  write_file,
+  HostProcess, becomes_true, power_loss, read_file, remove_file, run_command, write_file,
 }
+import ./hosted { has_answered, open_editor, screen }
 import ./main
 import ./puzzle_file
-
-pub fn screen(app: HostProcess) -> Text {
-  var pane = tui.Pane.new(80, 24, 0)
-  _ = pane.push(app.terminal_output().bytes)
-  pane.frame(0).text()
-}
-
-pub fn open_editor() -> HostProcess {
-  app = start_command("p.json", has_terminal: true)
-  expect becomes_true(5s, () => screen(app).contains("Solution"))
-  app
-}
-
-pub fn has_answered(app: HostProcess) -> Bool {
-  screen(app).contains("Saved.") or screen(app).contains("Not saved")
-}
 
 test "if two editors save one file at once, one is refused and loses nothing" with scenarios {
   scenarios.run(main.main, autostart: false, () => {

@@ -2,40 +2,13 @@
 // written from README.md and NOTES.md, and calls none of the program's code for letters, lists or
 // scores.
 import ./fixtures { both_readings }
+import ./generators { Cells, Entry, Gap, Glyph, Limit, lists_from, puzzle_from }
 import ./lexicon { WordLists }
+import ./model_text { bare, closing_quote, lower, text_of, upper }
 import ./puzzle { Puzzle, Side }
 import ./reading { Place, Reading, Span }
 import ./review { Review, Score }
 import ./suggest { suggestions }
-
-// A vowel, a consonant and an h, each as small, accented, capital and accented capital. With so few
-// letters, words overlap all the time.
-const forms: List<Text> = ["aàAÀ", "bḃBḂ", "hĥHĤ"]
-
-pub data Glyph { letter: u8, has_accent: Bool, is_capital: Bool }
-
-pub fn Glyph.char(self) -> Char {
-  // An h is rare, so that long words still match.
-  row = forms[if @letter % 7 == 6 { 2 } else { @letter % 2 }]
-  row.char_list()[(if @has_accent { 1 } else { 0 }) + (if @is_capital { 2 } else { 0 })]
-}
-
-// Returns the text with each letter in another form, chosen by the position of the one that it has.
-fn in_form(text: Str, choices: [Int; 4]) -> Text {
-  var changed = ""
-  for char in text.chars {
-    row = forms.map(row => row.char_list()).first_where(row => row.has(char)) else panic("a letter")
-    changed.push_char(row[choices[row.find(char) else panic("it's there")]])
-  }
-
-  changed
-}
-
-pub fn bare(text: Str) -> Text { in_form(text, [0, 0, 0, 0]) }
-
-pub fn lower(text: Str) -> Text { in_form(text, [0, 1, 0, 1]) }
-
-pub fn upper(text: Str) -> Text { in_form(text, [2, 3, 2, 3]) }
 
 fn with_capitals_of(own: Str, spelling: Str) -> Text {
   var word = ""
@@ -61,97 +34,6 @@ fn with_added_capitals(own: Str, spelling: Str) -> Text {
 fn with_first_capital(word: Str) -> Text {
   chars = word.char_list()
   upper(text_of(chars[..1])) + text_of(chars[1..])
-}
-
-// What a gap has, and what it becomes after a new word of each kind.
-pub table Gap | marks: Str | whole: Str | elided: Str | truncated: Str {
-  empty       | ""         | " "        | "'"         | "' "
-  space       | " "        | " "        | "'"         | "' "
-  apostrophe  | "'"        | " "        | "'"         | "' "
-  curly       | "’"        | " "        | "'"         | "' "
-  closing     | "' "       | " "        | "'"         | "' "
-  opening     | " '"       | " '"       | "''"        | "' '"
-  curly_close | "’ "       | " "        | "'"         | "' "
-  comma       | ", "       | ", "       | "'"         | "', "
-  quote       | " «"       | " «"       | "'«"        | "' «"
-  single      | " ‘"       | " ‘"       | "'‘"        | "' ‘"
-  hyphen      | "-"        | "-"        | "'"         | "'-"
-}
-
-// How one reading writes a letter, and what follows it.
-pub data Writing { has_accent: Bool, is_capital: Bool, ends_word: Bool, gap: Gap, pins: u8 }
-
-pub data Cell { letter: u8, picture: Writing, solution: Writing }
-
-pub data Entry { glyphs: Glyphs, has_apostrophe: Bool, is_picture: Bool }
-
-pub type Cells = List<Cell> where 1 <= it.size <= 9
-pub type Glyphs = List<Glyph> where 1 <= it.size <= 4
-pub type Limit = Int where 0 <= it <= 10
-
-fn reading_from(cells: Cells, first_gap: Gap, side: Side) -> Reading {
-  var text = Text(first_gap.marks)
-  for cell in cells {
-    Writing { has_accent, is_capital, ends_word, gap, .. } = if side is :picture {
-      cell.picture
-    } else {
-      cell.solution
-    }
-
-    text.push_char(Glyph { letter: cell.letter, has_accent, is_capital }.char())
-    if ends_word {
-      text.add(if gap is :empty { " " } else { gap.marks })
-    }
-  }
-
-  Reading.parse(text) catch _ { panic("these are all letters and marks") }
-}
-
-pub fn puzzle_from(cells: Cells, first_gap: Gap, limit: Limit) -> Puzzle {
-  picture = reading_from(cells, first_gap, :picture)
-  solution = reading_from(cells, first_gap, :solution)
-  var puzzle = Puzzle.of(picture, solution, limit) else panic("they have the same letters")
-  for side in Side.all {
-    for word in copy puzzle.reading(side).words() {
-      cell = cells[word.start]
-      pins = if side is :picture { cell.picture.pins } else { cell.solution.pins }
-      if pins % 4 == 1 { puzzle.toggle_pin(side, word) }
-    }
-  }
-
-  puzzle
-}
-
-pub fn text_of(chars: [Char]) -> Text { chars.map(char => "{char}").join("") }
-
-pub fn Entry.spelling(self) -> Text { text_of(@glyphs.map(glyph => glyph.char())) }
-
-fn Entry.line(self) -> Text {
-  @spelling() + if @has_apostrophe { "'" } else { "" }
-}
-
-pub fn Entry.is_elided(self) -> Bool { @has_apostrophe and not bare(@spelling()).ends_with("a") }
-
-// The last apostrophe with no letter straight after it, if it comes after a word that opens with a
-// single quote.
-pub fn closing_quote(reading: Reading) -> Place? {
-  var found: Place? = none, is_open = false
-  for gap, marks in reading.gaps {
-    var opens = false
-    for offset, mark in marks {
-      has_letter_next = offset + 1 == marks.size and gap < reading.letters.size
-      if mark is '\'' | '’' and not has_letter_next {
-        found = if is_open { Place { gap, offset } } else { none }
-      }
-
-      if mark == ' ' { opens = false }
-      if mark is '\'' | '‘' and (gap == 0 or offset > 0) { opens = true }
-    }
-
-    if opens { is_open = true }
-  }
-
-  found
 }
 
 type Model {
@@ -265,13 +147,24 @@ fn Model.cased(self, word: Str, is_added: Bool) -> Text {
   if @side is :solution { word } else if is_added { upper(word) } else { lower(word) }
 }
 
+// What a gap becomes after a new word that's whole, elided or truncated.
+table after_each_ending(gap: Gap) -> (Str, Str, Str) {
+  :empty or :space or :apostrophe or :curly or :closing or :curly_close => (" ", "'", "' ")
+  :opening => (" '", "''", "' '")
+  :comma   => (", ", "'", "', ")
+  :quote   => (" «", "'«", "' «")
+  :single  => (" ‘", "'‘", "' ‘")
+  :hyphen  => ("-", "'", "'-")
+}
+
 // Returns what these marks become after a new word, which may be a listed one.
 fn new_gap(marks: Str, entry: Entry?, is_last: Bool) -> Text {
   gap = Gap.all.first_where(gap => gap.marks == marks) else panic("it's in the table")
+  (whole, elided, truncated) = after_each_ending(gap)
   after = match entry {
-    some(found) if found.is_elided() => gap.elided
-    some(found) if found.has_apostrophe => gap.truncated
-    else => gap.whole
+    some(found) if found.is_elided() => elided
+    some(found) if found.has_apostrophe => truncated
+    else => whole
   }
 
   // No space is added at the end of the phrase.
@@ -341,13 +234,6 @@ fn Model.divisions(self) -> List<(Score, Text)> {
   }
 
   allowed
-}
-
-pub fn lists_from(entries: [Entry]) -> WordLists {
-  WordLists.new(
-    entries.filter(entry => not entry.is_picture).map(entry => entry.line()),
-    entries.filter(entry => entry.is_picture).map(entry => entry.line()),
-  )
 }
 
 fn check_against_model(puzzle: Puzzle, entries: [Entry]) {

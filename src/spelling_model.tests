@@ -2,13 +2,11 @@
 // where every accent, capital and apostrophe in the suggestions comes from. It's written from
 // README.md and NOTES.md, and calls none of the program's code for spelling.
 import ./fixtures { both_readings }
+import ./generators { Cells, Entry, Gap, Glyph, Limit, lists_from, puzzle_from }
 import ./lexicon { WordLists }
+import ./model_text { bare, closing_quote, lower, text_of, upper }
 import ./puzzle { Puzzle, Side }
 import ./reading { Place, Reading, Span }
-import ./search_model {
-  Cells, Entry, Gap, Glyph, Limit, bare, closing_quote, lists_from, lower, puzzle_from, text_of,
-  upper,
-}
 import ./suggest { suggestions }
 
 type Change =
