@@ -41,3 +41,22 @@ pub fn Desk.press(edit self, keys: Str) -> Frame {
   @session.send_keys(keys)
   @session.render((edit provider) => view.run_pass(edit @editor, edit provider, _ => {}))
 }
+
+pub fn screen_after(keys: Str) -> Text {
+  var desk = Desk.new()
+  desk.press(keys).text()
+}
+
+// Returns the picture reading and the solution.
+pub fn readings_after(keys: Str) -> (Text, Text) {
+  var desk = Desk.new()
+  _ = desk.press(keys)
+  (desk.editor.puzzle().picture.text(), desk.editor.puzzle().solution.text())
+}
+
+// Returns the solution, a slash and the picture reading.
+pub fn Desk.readings(self) -> Text {
+  "{@editor.puzzle().solution.text()} / {@editor.puzzle().picture.text()}"
+}
+
+pub fn selected_row(frame: Frame) -> Text { ui.highlighted_text(frame).words().list().join(" ") }
