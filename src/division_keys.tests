@@ -1,5 +1,6 @@
 // The list of divisions, and the keys that choose and use one.
 import ./desk { Desk, down, page_down, pin, readings_after, screen_after, selected_row, shift_tab }
+import ./fixtures { starter_lists }
 import ./lexicon { WordLists }
 
 test "Enter puts the selected suggestion in the other reading" {
@@ -31,4 +32,11 @@ test "the suggestions follow the limit and the pins" {
   expect screen.contains("rosa rio RO mano") and not screen.contains("RI oro")
   expect screen_after("\tABCDE{pin}{shift_tab}")
     .contains("pinned more added letters than the limit")
+}
+
+test "Enter uses the selected suggestion even if the screen is too small to show it" {
+  var desk = Desk.new(lists: starter_lists(), rows: 16)
+  expect not desk.press("Rosario romano").text().contains("rosa ")
+  _ = desk.press("\r")
+  expect desk.readings() == "Rosario romano / rosa RI oro mano"
 }

@@ -8,8 +8,8 @@ pub fn screen(app: HostProcess) -> Text {
   pane.frame(0).text()
 }
 
-pub fn open_editor() -> HostProcess {
-  app = start_command("p.json", has_terminal: true)
+pub fn open_editor(path: Str = "p.json") -> HostProcess {
+  app = start_command(path, has_terminal: true)
   expect becomes_true(5s, () => screen(app).contains("Solution"))
   app
 }

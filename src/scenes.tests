@@ -1,6 +1,6 @@
 // These run the real program on a simulated machine, beside another copy or through power cuts.
 import server/scenarios {
-  HostProcess, becomes_true, power_loss, read_file, remove_file, run_command, write_file,
+  HostProcess, becomes_true, main_host, power_loss, read_file, remove_file, run_command, write_file,
 }
 import ./hosted { has_answered, open_editor, screen }
 import ./main
@@ -109,5 +109,59 @@ test "there's no rescue file if no save has failed" with scenarios {
     reopened.type_text(" d'oro\x11n")
     expect reopened.wait_for_exit(5s) == 0
     expect holds_the_work("p.json") and read_file("p.json.rescue") is none
+  })
+}
+
+test "every spelling in a puzzle that's opened again counts as the writer's" with scenarios {
+  scenarios.run(main.main, autostart: false, () => {
+    first = open_editor()
+    first.type_text("\tGIA\rRA")
+    expect becomes_true(5s, () => screen(first).contains("Giara"))
+    first.type_text("\x13\x11")
+    expect first.wait_for_exit(5s) == 0
+
+    second = open_editor()
+    second.type_text("\t")
+    expect becomes_true(5s, () => screen(second).contains("✓ Giàra"))
+    expect not screen(second).contains("Giara")
+  })
+}
+
+// Of both files and folders. The simulated machine starts with some of its own.
+fn names_on_disk() -> List<Text> {
+  var names = List<Text>()
+  main_host().edit_disk(disk => { names = disk.files.keys() + disk.folders.keys() })
+  names
+}
+
+test "a puzzle whose folder doesn't exist opens, and can only be printed" with scenarios {
+  scenarios.run(main.main, autostart: false, () => {
+    before = names_on_disk()
+    app = open_editor("no/p.json")
+    app.type_text("re\x13")
+    expect becomes_true(5s, () => screen(app).contains("Not saved"))
+    app.type_text("\x11n")
+    expect app.wait_for_exit(5s) == 1
+    expect app.terminal_output().contains(`"solution": "re"`)
+    expect app.terminal_output().trim_end().lines().last() is some(message)
+      and message.contains("No rescue file could be written")
+
+    expect names_on_disk() == before
+  })
+}
+
+test "opening ignores a numbered rescue file, and quitting doesn't check the file" with scenarios {
+  scenarios.run(main.main, autostart: false, () => {
+    write_file("p.json.rescue2", "older work")
+    app = open_editor()
+    expect not screen(app).contains("rescue")
+    app.type_text("re\x13")
+    expect becomes_true(5s, () => screen(app).contains("Saved."))
+
+    write_file("p.json", "shopping list")
+    app.type_text("\x11")
+    expect app.wait_for_exit(5s) == 0
+    expect read_file("p.json") == "shopping list" and read_file("p.json.rescue2") == "older work"
+    expect read_file("p.json.rescue") is none and read_file("p.json.rescue3") is none
   })
 }

@@ -161,3 +161,33 @@ test "a word that grows keeps its closing quote, and typing one doesn't make its
   keys = each("‘Già’\tRA", "‘Già\tRA{shift_tab}’\t")
   expect offered(desk_after(keys))[0] == "‘Giara’"
 }
+
+test "an elision's apostrophe that's left on a longer word isn't hers" {
+  desk = desk_after("L'amore\t{backspace.repeat(5)}una")
+  expect solution_of(desk) == "Luna'" and offered(desk)[..2] == ["Luna", "L'una"]
+}
+
+test "a last word that's erased from the other reading leaves the marks after it" {
+  (keys, expected) = each(
+    ("Ciao, amore.\t{backspace.repeat(5)}", "Ciao,."),
+    ("«Amore» «mite»\t{backspace.repeat(4)}", "«Amore»»"),
+  )
+
+  expect solution_of(desk_after(keys)) == expected
+}
+
+test "a suggestion keeps the marks that open a word, and may lose those that close one" {
+  (solution, expected) = each(
+    ("Io (amo) re", "Io (amore"),
+    ("casedi «", "Case di «"),
+    ("‘casedi’ ‘amore’", "‘Case di ‘amore’"),
+  )
+
+  expect offered(desk_after("{solution}\t"))[0] == expected
+}
+
+test "an apostrophe that's taken for a closing quote stays when its word grows" {
+  var desk = desk_after("'Amore un po'\tco")
+  expect offered(desk)[0] == "'Amore un poco'"
+  expect desk.press("").text().contains("✓ 'Amore un poco'")
+}

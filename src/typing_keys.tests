@@ -15,6 +15,10 @@ test "the cursor moves over letters and marks, and stops at the ends" {
   expect readings_after("ab{home}{backspace}{end}{backspace}") == ("a", "a")
 }
 
+test "Ctrl-A, Ctrl-E and Ctrl-H are Home, End and Backspace" {
+  expect readings_after("re mo\x01a\x05\x08") == ("arem", "are m")
+}
+
 test "a paste is typed whole or not at all" {
   expect readings_after(pasted("citta\u{300}\nalta\n")) == ("cittaalta", "città alta")
   expect readings_after(pasted("7 re")) == ("", "")
