@@ -1,89 +1,16 @@
 #!/usr/bin/env python3
 # Stops the built program while it's far behind with the keys. What the screen has shown has to be
 # saved or rescued. The cases run side by side, each in a folder of its own.
-import concurrent.futures, fcntl, json, os, pathlib, pty, random, re, select, signal
-import struct, subprocess, termios, time
+import concurrent.futures, json, pathlib, random, signal, time
+from harness import Editor, italian_words, pasted, write_list
 
 # A shell's background job ignores SIGINT, and the editors would inherit that.
 signal.signal(signal.SIGINT, signal.default_int_handler)
 
 rng = random.Random(1)
-syllables = [consonant + vowel for consonant in "bcdfglmnprstvz" for vowel in "aeiou"]
-
-
-def write_list(name, count):
-    words = {}
-    while len(words) < count:
-        words["".join(rng.choices(syllables, k=rng.randint(1, 5)))] = True
-    pathlib.Path(name).write_text("\n".join(words))
-    return os.path.abspath(name)
-
-
-pictures = write_list("pictures.txt", 5_000)
-words = write_list("words.txt", 100_000)
-dictionary = write_list("dictionary.txt", 1_000_000)
-
-
-class Editor:
-    def __init__(self, folder, *options):
-        self.file, self.output = folder / "p.json", b""
-        self.terminal, child_end = pty.openpty()
-        fcntl.ioctl(self.terminal, termios.TIOCSWINSZ, struct.pack("HHHH", 24, 80, 0, 0))
-
-        # The session's leader takes the first terminal that it opens as its own.
-        self.child = subprocess.Popen(
-            ["sh", "-c", 'exec "$@" <>"$0" >&0 2>&0', os.ttyname(child_end)]
-            + [os.environ["PROGRAM"], self.file, *options],
-            stdin=child_end, env={**os.environ, "TERM": "xterm", "LANG": "C.UTF-8"},
-            start_new_session=True,
-        )
-        os.close(child_end)
-
-    def __enter__(self):
-        return self
-
-    def __exit__(self, *_):
-        self.child.kill()
-
-    def watch(self, seconds):
-        end = time.monotonic() + seconds
-        while select.select([self.terminal], [], [], max(end - time.monotonic(), 0))[0]:
-            self.output += os.read(self.terminal, 1 << 16)
-
-    # A row with a border is sent whole, so the last that was sent is what's on the screen.
-    def rows(self):
-        sent = re.split(r"\x1b\[(\d+);1H", self.output.decode(errors="replace"))
-        last = dict(zip(sent[1::2], sent[2::2]))
-        return [re.sub(r"\x1b\[[\d;?]*[a-zA-Z]", "", row) for row in last.values()]
-
-    def type(self, keys):
-        data = keys.encode()
-        while data:
-            data = data[os.write(self.terminal, data):]
-
-    def press(self, keys, expected):
-        self.type(keys)
-        end = time.monotonic() + 60
-        while not any(expected in row for row in self.rows()):
-            assert time.monotonic() < end, f"never showed {expected}"
-            self.watch(0.05)
-
-    # SIGHUP stands for closing the terminal.
-    def stop(self, how, unread_seconds=0):
-        if how == signal.SIGHUP:
-            os.close(self.terminal)
-        else:
-            self.child.send_signal(how)
-            time.sleep(unread_seconds)
-            try:
-                self.watch(20)
-            except OSError:
-                pass  # The program has ended.
-        assert self.child.wait(20) == -how
-
-
-def pasted(text):
-    return f"\x1b[200~{text}\x1b[201~"
+pictures = write_list("pictures.txt", italian_words(rng, 5_000))
+words = write_list("words.txt", italian_words(rng, 100_000))
+dictionary = write_list("dictionary.txt", italian_words(rng, 1_000_000))
 
 
 def puzzle_in(file):
@@ -92,10 +19,10 @@ def puzzle_in(file):
 
 
 def holding_backspace(folder, how):
-    with Editor(folder, "-w", words, "-p", pictures) as editor:
-        editor.press("", "Solution")
-        editor.press("\trosa RI oro \x0e", "rosa RI oro ")
-        editor.press("\t" + pasted("#" * 300), "###")
+    with Editor(folder / "p.json", "-w", words, "-p", pictures) as editor:
+        editor.press_until_shown("", "Solution")
+        editor.press_until_shown("\trosa RI oro \x0e", "rosa RI oro ")
+        editor.press_until_shown("\t" + pasted("#" * 300), "###")
         for _ in range(8 * 30):
             editor.type("\x7f")
             editor.watch(1 / 30)
@@ -108,9 +35,9 @@ def holding_backspace(folder, how):
 
 
 def slow_keys(folder, how, word_list, is_changed):
-    with Editor(folder, "-w", word_list, "-p", word_list) as editor:
-        editor.press("", "Solution")
-        editor.press("\trosa RI moro ", "rosarimoro")
+    with Editor(folder / "p.json", "-w", word_list, "-p", word_list) as editor:
+        editor.press_until_shown("", "Solution")
+        editor.press_until_shown("\trosa RI moro ", "rosarimoro")
         if is_changed:
             editor.file.write_text("theirs")
         editor.type("\x0e" + "\x7f " * 3)
@@ -137,7 +64,7 @@ def typing_a_paste(editor):
 
 
 def drawing(editor):
-    editor.press(pasted("rosa " * 20_000), "rosa rosa")
+    editor.press_until_shown(pasted("rosa " * 20_000), "rosa rosa")
     editor.type("\x01\x05" * 1_500)
 
 
@@ -153,9 +80,9 @@ def waiting_for_the_terminal(editor):
 
 def busy_with(folder, how, activity, is_changed):
     options = ["-w", dictionary, "-p", dictionary] if activity is finding_continuations else []
-    with Editor(folder, *options) as editor:
-        editor.press("", "Solution")
-        editor.press("\t\tA rose\x1b[Zrosa RI moro ", "rosa RI moro ")
+    with Editor(folder / "p.json", *options) as editor:
+        editor.press_until_shown("", "Solution")
+        editor.press_until_shown("\t\tA rose\x1b[Zrosa RI moro ", "rosa RI moro ")
         if is_changed:
             editor.file.write_text("theirs")
         activity(editor)
