@@ -45,6 +45,9 @@ pub fn is_apostrophe(char: Char) -> Bool { char is '\'' | '’' }
 // What the two readings have to agree on: the letter in lower case, with no accent.
 pub fn plain(char: Char) -> u8 { base(char).lower_ascii() }
 
+// For a plain letter.
+pub fn is_vowel(letter: u8) -> Bool { letter is 'a' | 'e' | 'i' | 'o' | 'u' }
+
 pub fn bare_small(letter: Letter) -> Letter {
   claim plain(result) == plain(letter)
 

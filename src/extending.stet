@@ -1,6 +1,6 @@
 // Putting one more word at the end of a reading, and dividing the other reading to match.
-import ./alphabet { Symbol, is_apostrophe, is_capital, plain }
-import ./lexicon { Word, WordLists, is_vowel }
+import ./alphabet { Symbol, is_capital, plain }
+import ./lexicon { Word, WordLists }
 import ./puzzle { Puzzle, Side }
 import ./ranking { capitals, tally_of }
 import ./reading { Reading }
@@ -26,9 +26,7 @@ pub fn Joint.of(reading: Reading, side: Side) -> Joint? {
     return Joint { begun: reading.letters[last.start..].map(letter => plain(letter)) }
   }
 
-  is_elided = marks.first() is some(mark)
-    and is_apostrophe(mark)
-    and not is_vowel(plain(reading.letters[last.end - 1]))
+  is_elided = reading.ending_at(last.end) is :elided
   is_elision = is_elided and marks.size == 1
   Joint {
     needs_space: not is_elision and not marks.has(' '),

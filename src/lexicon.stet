@@ -1,12 +1,7 @@
 // The writer's word lists, indexed by plain letters.
-import ./alphabet { Letter, has_accent, is_apostrophe, is_capital, plain }
+import ./alphabet { Letter, has_accent, is_capital, is_vowel, plain }
 import ./puzzle { Side }
-import ./reading { Reading, Span }
-
-pub type Ending =
-  | whole
-  | elided     // such as l' and dell', which run into a vowel or an h
-  | truncated  // such as po', which can stand anywhere
+import ./reading { Ending, Reading, Span }
 
 pub data Word { letters: List<Letter>, ending: Ending = :whole }
 
@@ -33,7 +28,10 @@ fn Lexicon.add_list(edit self, list: Str) -> Int {
         continue
       }
 
-      for span in phrase.words() { @add(word_in(phrase, span)) }
+      for span in phrase.words() {
+        letters = copy phrase.letters[span.start..span.end]
+        @add(Word { letters, ending: phrase.ending_at(span.end) })
+      }
     }
   }
 
@@ -44,18 +42,6 @@ fn Lexicon.add(edit self, take word: Word) {
   @longest = max(@longest, word.letters.size)
   @spellings.get_or_insert(word.letters.map(letter => plain(letter)), []).push_unique(word)
 }
-
-fn word_in(phrase: Reading, span: Span) -> Word {
-  letters = copy phrase.letters[span.start..span.end]
-  if not (phrase.gaps[span.end].first() is some(mark) and is_apostrophe(mark)) {
-    return Word { letters }
-  }
-
-  is_truncated = is_vowel(plain(phrase.letters[span.end - 1]))
-  Word { letters, ending: if is_truncated { :truncated } else { :elided } }
-}
-
-pub fn is_vowel(letter: u8) -> Bool { letter is 'a' | 'e' | 'i' | 'o' | 'u' }
 
 // Whether a listed word can stand for these of the plain letters.
 pub spec fn Lexicon.knows(self, letters: [u8], start: Int, end: Int) -> Bool {

@@ -1,9 +1,9 @@
 // The pieces that a division can be made of, at each position in a reading's letters.
 import ./alphabet { Letter, has_accent, in_case_of, initial, is_apostrophe, is_capital, plain }
 import ./drifts { Drifts }
-import ./lexicon { Ending, Lexicon, Word }
+import ./lexicon { Lexicon, Word }
 import ./punctuation { after_new_word }
-import ./reading { Place, Reading, Span }
+import ./reading { Ending, Place, Reading, Span }
 
 pub type Kind =
   | pinned

@@ -70,14 +70,12 @@ pub fn Reading.next_pinned(self, start: Size) -> Size {
 
 // Whether this gap starts with the apostrophe of a pinned word such as l' or po'.
 fn Reading.has_pinned_closing(self, at: Size) -> Bool {
-  @pins.any(pin => pin.end == at) and @gaps[at].first() is some(mark) and is_apostrophe(mark)
+  @pins.any(pin => pin.end == at) and @has_final_apostrophe(at)
 }
 
-// Whether this gap ends with the apostrophe of a pinned word such as 'na. One that's alone between
-// two words belongs to the first.
+// Whether this gap ends with the apostrophe of a pinned word such as 'na.
 fn Reading.has_pinned_opening(self, at: Size) -> Bool {
-  if at > 0 and @gaps[at].size == 1 { return false }
-  @pins.any(pin => pin.start == at) and @gaps[at].last() is some(mark) and is_apostrophe(mark)
+  @pins.any(pin => pin.start == at) and @has_opening_apostrophe(at)
 }
 
 // Returns where a pin goes when a letter is inserted, or none if the letter is inside it.

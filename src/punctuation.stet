@@ -1,13 +1,12 @@
 // The marks that follow a word in a suggestion. `quote` is the reading's closing single quote,
 // which is kept like any other punctuation, and is never given an apostrophe beside it.
 import ./alphabet { Mark, is_apostrophe }
-import ./lexicon { Ending }
-import ./reading { Place, Reading, Span, is_word, keeps_opening, opening_start }
+import ./reading { Ending, Place, Reading, Span, is_word, keeps_opening }
 
 // For a word that's spelled afresh. Punctuation stays wherever there's still a break, except that
 // an apostrophe belongs to its word. If the word hasn't moved, that's all that it loses.
 pub fn after_new_word(reading: Reading, word: Span, ending: Ending, quote: Place?) -> List<Mark> {
-  require word.end <= reading.letters.size
+  require word.start < word.end <= reading.letters.size
   claim result.size > 0 or word.end == reading.letters.size
   claim word.end == reading.letters.size or keeps_opening(result, reading.gaps[word.end])
 
@@ -15,9 +14,8 @@ pub fn after_new_word(reading: Reading, word: Span, ending: Ending, quote: Place
   is_last = word.end == reading.size()
   has_moved = not is_word(reading.gaps, word)
 
-  // The marks from here on open the next word, as in 'na, and stay with it. At the end of the
-  // phrase there's no next word, unless she has begun one after a space.
-  opening = if is_last and not current.has(' ') { current.size } else { opening_start(current) }
+  // The marks from here on open the next word, and stay with it.
+  opening = current.size - reading.opening_at(word.end).size
   var gap = List<Mark>()
   for offset, mark in current[..opening] {
     could_be_final = gap.is_empty() or (has_moved and current.has(' '))

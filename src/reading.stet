@@ -1,7 +1,7 @@
 // One way to write a string of letters: with its own spaces, punctuation, accents and capitals.
-import ./alphabet { Letter, Mark, is_apostrophe, is_capital, is_letter, plain }
+import ./alphabet { Letter, Mark, is_apostrophe, is_capital, is_letter, is_vowel, plain }
 
-part dividing, lengths, pins, typing
+part dividing, lengths, marks, pins, typing
 
 // The letters from `start` up to but not including `end`.
 pub data Span { start: Size, end: Size }
@@ -70,34 +70,3 @@ pub fn Reading.spelling(self, word: Span) -> Text {
 
 // Whether one word ends and another starts at this position.
 pub fn Reading.has_break(self, at: Int) -> Bool { 0 < at < @letters.size and @gaps[at].size > 0 }
-
-// Whether the word that ends at this position has an apostrophe straight after it, or a closing
-// quote that looks like one.
-pub fn Reading.has_final_apostrophe(self, at: Size) -> Bool {
-  @gaps[at].first() is some(mark) and is_apostrophe(mark)
-}
-
-// In a gap between two words, the marks from here on open the second, as in 'na or «re.
-pub fn opening_start(gap: [Mark]) -> Size { min((gap.find_last(' ') else 0) + 1, gap.size) }
-
-// Finds the one ’ or ' that's taken for a closing quote and not an apostrophe: the last that has no
-// letter straight after it, if its word or an earlier one opens with a single quote.
-pub fn Reading.closing_quote(self) -> Place? {
-  for at, gap in reverse @gaps {
-    marks = if at < @letters.size and gap.size > 0 { gap[..gap.size - 1] } else { gap[..] }
-    offset = marks.find_last_where(mark => is_apostrophe(mark)) else continue
-    for start in 0..at {
-      if @opening_at(start).any(mark => mark is '‘' | '\'') { return Place { gap: at, offset } }
-    }
-
-    return none
-  }
-
-  none
-}
-
-// The marks that open the word that starts here.
-fn Reading.opening_at(self, start: Size) -> [Mark] {
-  gap = @gaps[start]
-  if start == 0 and not gap.has(' ') { gap } else { gap[opening_start(gap)..] }
-}

@@ -3,7 +3,7 @@
 // The routes only choose among the pieces. The rules are kept here, whichever route is followed.
 import ./alphabet { Letter, Mark, is_capital, plain }
 import ./drifts { Drifts }
-import ./lexicon { Ending, Lexicon, WordLists }
+import ./lexicon { Lexicon, WordLists }
 import ./pieces { Piece, fits, is_of_its_kind }
 import ./punctuation
 import ./puzzle { Puzzle, Side }

@@ -130,9 +130,8 @@ fn Reading.make_room(edit self, at: Size) -> Place {
   Place { gap: at, offset: 2 }
 }
 
-// Drops a letter that was erased in the other reading. If it was a whole word, its apostrophes go
-// with it, and so does its share of one gap, so that stray spaces don't pile up where nobody is
-// typing. `was_spelled` is false if that word was only ever typed in the other reading.
+// Drops a letter that was erased in the other reading. If it was a whole word, some marks go with
+// it. `was_spelled` is false if that word was only ever typed in the other reading.
 pub fn Reading.follow_removal(edit self, at: Size, was_spelled: Bool) {
   require at < @letters.size
   claim @letters == (old @letters).without(at)
@@ -141,23 +140,11 @@ pub fn Reading.follow_removal(edit self, at: Size, was_spelled: Bool) {
   claim at == 0 or @gaps[at].starts_with(closing_marks((old @gaps)[at]))
   claim at == @letters.size or @gaps[at].ends_with(opening_marks((old @gaps)[at + 1]))
 
-  if not is_word(@gaps, Span { start: at, end: at + 1 }) { return @remove_letter(at) }
-  if @letters.size == 1 { return @replace_with_gap(at, []) }
-
-  var before = copy @gaps[at], after = copy @gaps[at + 1]
-  if at + 1 == @letters.size {
-    before.truncate(before.find(' ') else 1)
-    while after.first() is some(mark) and is_apostrophe(mark) { after.remove(0) }
-  } else if not was_spelled and at > 0 and before.last() == ' ' and not is_apostrophe(after[0]) {
-    // It came between the word before and that word's marks, with a space to keep them apart.
-    _ = before.pop()
+  if is_word(@gaps, Span { start: at, end: at + 1 }) {
+    @replace_with_gap(at, @marks_left_by(at, was_spelled))
   } else {
-    own_start = if at == 0 { 0 } else { opening_start(before) }
-    while before.size > own_start and is_apostrophe(before[before.size - 1]) { _ = before.pop() }
-    after.remove_range(0, opening_start(after))
+    @remove_letter(at)
   }
-
-  @replace_with_gap(at, before + after)
 }
 
 // The marks between two words that close the first: those before any space, or with no space, one.
