@@ -77,9 +77,17 @@ fn trim_apostrophes_at_end(marks: [Mark]) -> [Mark] {
   marks[..last + 1]
 }
 
+// A reading's marks, with its apostrophes told apart from its closing single quote, which is like
+// any other punctuation. Making one looks at the whole reading.
+pub type Punctuation { pub readonly reading: read Reading, closing_quote: Place? }
+
+pub fn Punctuation.of(reading: Reading) -> Punctuation {
+  Punctuation { reading, closing_quote: reading.closing_quote() }
+}
+
 // Finds the one ’ or ' that's taken for a closing quote and not an apostrophe: the last that has no
 // letter straight after it, if its word or an earlier one opens with a single quote.
-pub fn Reading.closing_quote(self) -> Place? {
+fn Reading.closing_quote(self) -> Place? {
   for at, gap in reverse @gaps {
     marks = if at < @letters.size and gap.size > 0 { gap[..gap.size - 1] } else { gap[..] }
     offset = marks.find_last_where(mark => is_apostrophe(mark)) else continue
@@ -91,4 +99,38 @@ pub fn Reading.closing_quote(self) -> Place? {
   }
 
   none
+}
+
+fn Punctuation.is_quote(self, gap: Size, offset: Size) -> Bool {
+  @closing_quote == Place { gap, offset }
+}
+
+// Whether the closing quote is straight after the word that ends here.
+pub fn Punctuation.is_quote_after(self, end: Size) -> Bool { @is_quote(end, 0) }
+
+// Whether the closing quote is the first of the marks that open the word that starts here.
+pub fn Punctuation.is_quote_before(self, start: Size) -> Bool {
+  @is_quote(start, @reading.gaps[start].size - @reading.opening_at(start).size)
+}
+
+// Returns the marks after these letters, up to those that open the next word, without the
+// apostrophes of the word that's there now. Those are the ones straight after its letters, or if
+// these letters are another word, all that come before a space.
+pub fn Punctuation.without_apostrophes(self, span: Span) -> List<Mark> {
+  gap = @reading.gaps[span.end]
+  takes_all = gap.has(' ') and not is_word(@reading.gaps, span)
+  var left = List<Mark>()
+  for offset, mark in gap[..gap.size - @reading.opening_at(span.end).size] {
+    is_taken = is_apostrophe(mark) and (takes_all or left.is_empty())
+    if not is_taken or @is_quote(span.end, offset) { left.push(mark) }
+  }
+
+  left
+}
+
+// Whether the mark that follows this place is the final apostrophe of the word before it.
+pub fn Reading.is_final_apostrophe(self, place: Place) -> Bool {
+  place.offset == 0
+    and @has_final_apostrophe(place.gap)
+    and not Punctuation.of(self).is_quote_after(place.gap)
 }

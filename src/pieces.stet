@@ -2,8 +2,8 @@
 import ./alphabet { Letter, has_accent, in_case_of, initial, is_apostrophe, is_capital, plain }
 import ./drifts { Drifts }
 import ./lexicon { Lexicon, Word }
-import ./punctuation { after_new_word }
-import ./reading { Ending, Place, Reading, Span }
+import ./punctuation as gaps { after_new_word }
+import ./reading { Ending, Punctuation, Reading, Span }
 
 pub type Kind =
   | pinned
@@ -61,9 +61,11 @@ pub fn pieces_of(reading: Reading, drifts: Drifts, lexicon: Lexicon) -> List<Lis
   }
 
   letters = reading.plain_letters()
-  quote = reading.closing_quote()
-  words =
-    List.filled_by(letters.size, start => words_at(start, reading, drifts, quote, letters, lexicon))
+  punctuation = Punctuation.of(reading)
+  words = List.filled_by(
+    letters.size,
+    start => words_at(start, reading, drifts, punctuation, letters, lexicon),
+  )
   pieces = List.filled_by(letters.size, start => words[start] + leftovers_at(start, reading, words))
 
   // A word can follow anything.
@@ -84,7 +86,7 @@ fn words_at(
   start: Size,
   reading: Reading,
   drifts: Drifts,
-  quote: Place?,
+  punctuation: Punctuation,
   letters: [u8],
   lexicon: Lexicon,
 ) -> List<Piece> {
@@ -110,7 +112,7 @@ fn words_at(
 
   var pieces = List<Piece>()
   for end in start + 1..=min(reading.next_pinned(start), start + lexicon.longest) {
-    pieces.append(spellings_of(Span { start, end }, reading, drifts, quote, letters, lexicon))
+    pieces.append(spellings_of(Span { start, end }, reading, drifts, punctuation, letters, lexicon))
   }
 
   pieces
@@ -122,7 +124,7 @@ fn spellings_of(
   span: Span,
   reading: Reading,
   drifts: Drifts,
-  quote: Place?,
+  punctuation: Punctuation,
   letters: [u8],
   lexicon: Lexicon,
 ) -> List<Piece> {
@@ -134,8 +136,8 @@ fn spellings_of(
 
     // Before a closing quote, the two ways can look alike.
     if other is some(word)
-        and after_new_word(reading, span, word.ending, quote)
-          != after_new_word(reading, span, first.ending, quote) {
+        and after_new_word(punctuation, span, word.ending)
+          != after_new_word(punctuation, span, first.ending) {
       pieces.push(Piece { end, kind: :listed(word) })
     }
 

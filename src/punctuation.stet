@@ -1,53 +1,46 @@
-// The marks that follow a word in a suggestion. `quote` is the reading's closing single quote,
-// which is kept like any other punctuation, and is never given an apostrophe beside it.
-import ./alphabet { Mark, is_apostrophe }
-import ./reading { Ending, Place, Reading, Span, is_word, keeps_opening }
+// The marks that follow a word in a suggestion.
+import ./alphabet { Mark }
+import ./reading { Ending, Punctuation, Span, is_word, keeps_opening, starts_with_apostrophe }
 
 // For a word that's spelled afresh. Punctuation stays wherever there's still a break, except that
-// an apostrophe belongs to its word. If the word hasn't moved, that's all that it loses.
-pub fn after_new_word(reading: Reading, word: Span, ending: Ending, quote: Place?) -> List<Mark> {
-  require word.start < word.end <= reading.letters.size
-  claim result.size > 0 or word.end == reading.letters.size
-  claim word.end == reading.letters.size or keeps_opening(result, reading.gaps[word.end])
+// an apostrophe belongs to its word. The marks that open the next word always stay with that.
+pub fn after_new_word(punctuation: Punctuation, word: Span, ending: Ending) -> List<Mark> {
+  require word.start < word.end <= punctuation.reading.letters.size
+  claim result.size > 0 or word.end == punctuation.reading.letters.size
+  claim word.end == punctuation.reading.letters.size
+    or keeps_opening(result, punctuation.reading.gaps[word.end])
 
-  current = reading.gaps[word.end]
-  is_last = word.end == reading.size()
-  has_moved = not is_word(reading.gaps, word)
+  reading = punctuation.reading
+  opening = reading.opening_at(word.end)
+  var left = punctuation.without_apostrophes(word)
 
-  // The marks from here on open the next word, and stay with it.
-  opening = current.size - reading.opening_at(word.end).size
-  var gap = List<Mark>()
-  for offset, mark in current[..opening] {
-    could_be_final = gap.is_empty() or (has_moved and current.has(' '))
-    is_quote = quote == Place { gap: word.end, offset }
-    if is_quote or not (could_be_final and is_apostrophe(mark)) { gap.push(mark) }
+  // An elided word runs into the next, unless it's still where the writer punctuated it.
+  if ending is :elided and (left.all(mark => mark == ' ') or not is_word(reading.gaps, word)) {
+    return if punctuation.is_quote_before(word.end) { copy opening } else { ['\''] + opening }
   }
 
-  if ending is :elided and (has_moved or gap.all(mark => mark == ' ')) {
-    gap.clear()
-  } else if gap.is_empty() and not is_last {
-    gap.push(' ')
-  }
-
-  is_quote_next = if gap.first() is some(mark) {
-    is_apostrophe(mark)
-  } else {
-    opening < current.size and quote == Place { gap: word.end, offset: opening }
-  }
-
-  if ending is not :whole and not is_quote_next { gap.insert(0, '\'') }
-  gap + current[opening..]
+  // Two words are always apart.
+  if left.is_empty() and word.end < reading.size() { left.push(' ') }
+  with_apostrophe(left, ending) + opening
 }
 
 // For one of the writer's own words, which keeps all of its marks. `required` is the ending that
 // the lists insist on.
-pub fn after_own_word(reading: Reading, end: Size, required: Ending, quote: Place?) -> List<Mark> {
-  require end <= reading.letters.size
-  claim result.size > 0 or reading.gaps[end].size == 0
-  claim keeps_opening(result, reading.gaps[end])
+pub fn after_own_word(punctuation: Punctuation, end: Size, required: Ending) -> List<Mark> {
+  require end <= punctuation.reading.letters.size
+  claim result.size > 0 or punctuation.reading.gaps[end].size == 0
+  claim keeps_opening(result, punctuation.reading.gaps[end])
 
-  var gap = copy reading.gaps[end]
-  if required is not :whole and not reading.has_final_apostrophe(end) { gap.insert(0, '\'') }
-  if required is :elided and gap is [_, ' '] and quote != Place { gap: end } { gap.truncate(1) }
+  var gap = with_apostrophe(punctuation.reading.gaps[end], required)
+  if required is :elided and gap is [_, ' '] and not punctuation.is_quote_after(end) {
+    gap.truncate(1)
+  }
+
   gap
+}
+
+// Puts an apostrophe first if the ending has one. A closing quote that's there stands in for it.
+fn with_apostrophe(take marks: List<Mark>, ending: Ending) -> List<Mark> {
+  if ending is not :whole and not starts_with_apostrophe(marks) { marks.insert(0, '\'') }
+  marks
 }

@@ -5,10 +5,10 @@ import ./alphabet { Letter, Mark, is_capital, plain }
 import ./drifts { Drifts }
 import ./lexicon { Lexicon, WordLists }
 import ./pieces { Piece, fits, is_of_its_kind }
-import ./punctuation
+import ./punctuation as gaps
 import ./puzzle { Puzzle, Side }
 import ./ranking { Tally, capitals, tally_of, tally_up_to }
-import ./reading { Place, Reading, Span, is_word, keeps_opening }
+import ./reading { Punctuation, Reading, Span, is_word, keeps_opening }
 import ./routes { Route, progress }
 
 part proofs/suggest
@@ -78,12 +78,12 @@ fn close_up_pinned_elisions(edit reading: Reading, lexicon: Lexicon) {
   claim every at in 0..reading.gaps.size { reading.keeps_gap_of(old reading, at) }
 
   letters = reading.plain_letters()
-  quote = reading.closing_quote()
-  for pin in copy reading.pins {
-    if lexicon.required_ending(letters, pin) is :elided and quote != Place { gap: pin.end } {
-      reading.close_up(pin.end)
-    }
-  }
+  punctuation = Punctuation.of(reading)
+  elisions = reading.pins.filter(pin => {
+    lexicon.required_ending(letters, pin) is :elided and not punctuation.is_quote_after(pin.end)
+  })
+
+  for pin in elisions { reading.close_up(pin.end) }
 }
 
 // Writes out the reading that a route stands for.
@@ -117,7 +117,7 @@ fn follow(
     == progress(route, all_pieces, other, room).tally
       .plus(Tally { added: if side is :picture { capitals(base.letters) } else { 0 } })
 
-  quote = base.closing_quote()
+  punctuation = Punctuation.of(base)
   var divided = copy base, start = 0, spare = room
   for taken, choice in route {
     invariant divided.plain_letters() == base.plain_letters() and divided.keeps_pins_of(base)
@@ -138,7 +138,7 @@ fn follow(
       word = spell(piece, start, base, side, is_own, is_added)
       if is_added { spare -= word.size }
       spec before = divided
-      divided.write_word(start, word, gap_after(piece, start, base, is_own, quote))
+      divided.write_word(start, word, gap_after(piece, start, base, is_own, punctuation))
       proof if side is :picture { capitals_of_new_word(before.letters, start, word) }
       proof earlier_words_tally_alike(start, before, divided, side, other, lexicon)
     }
@@ -185,17 +185,23 @@ fn spell(
   if side is :picture { word.map(letter => alphabet.small(letter)) } else { word }
 }
 
-fn gap_after(piece: Piece, start: Size, base: Reading, is_own: Bool, quote: Place?) -> List<Mark> {
-  proved require fits(piece, start, base)
+fn gap_after(
+  piece: Piece,
+  start: Size,
+  base: Reading,
+  is_own: Bool,
+  punctuation: Punctuation,
+) -> List<Mark> {
+  proved require fits(piece, start, base) and punctuation.reading == base
   proved require not is_own or is_word(base.gaps, Span { start, end: piece.end })
   claim piece.end == base.letters.size
     or (result.size > 0 and keeps_opening(result, base.gaps[piece.end]))
 
   span = Span { start, end: piece.end }
   match piece.kind {
-    :listed(word) => punctuation.after_new_word(base, span, word.ending, quote)
-    _ if not is_own => punctuation.after_new_word(base, span, :whole, quote)
-    :kept(word) => punctuation.after_own_word(base, piece.end, word.ending, quote)
+    :listed(word) => gaps.after_new_word(punctuation, span, word.ending)
+    _ if not is_own => gaps.after_new_word(punctuation, span, :whole)
+    :kept(word) => gaps.after_own_word(punctuation, piece.end, word.ending)
     else => base.gaps[piece.end]
   }
 }
