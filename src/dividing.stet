@@ -34,20 +34,15 @@ pub spec fn Reading.begins_as_sentence(self) -> Bool {
   @letters.size > 0 and (alphabet.is_initial(@letters[0]) or any pin in @pins { pin.start == 0 })
 }
 
-// Takes out the space between an apostrophe and the next word, if there's no other mark.
-pub fn Reading.close_up(edit self, at: Size) {
-  require at < @letters.size
+// Puts other marks in a gap, without making or removing a break.
+pub fn Reading.write_gap(edit self, at: Size, take gap: List<Mark>) {
+  proved require at < @gaps.size and gap.is_empty() == @gaps[at].is_empty()
   claim @letters == old @letters and @pins == old @pins
-  claim every index, gap in @gaps {
-    gap == (old @gaps)[index] or (index == at and is_closed_up(gap, (old @gaps)[at]))
+  claim every index, marks in @gaps {
+    marks == if index == at { old gap } else { (old @gaps)[index] }
   }
 
-  if @gaps[at] is [_, ' '] and @has_final_apostrophe(at) { @gaps[at].truncate(1) }
-}
-
-// Whether an apostrophe and a space have become just the apostrophe.
-spec fn is_closed_up(gap: [Mark], before: [Mark]) -> Bool {
-  before.size == 2 and before[0] is '\'' | '’' and before[1] == ' ' and gap == before[..1]
+  @gaps[at] = gap
 }
 
 // Makes these letters into one word that starts at `start`, and is followed by `gap`.
@@ -75,21 +70,26 @@ pub spec fn Reading.keeps_pins_of(self, before: Reading) -> Bool {
   @pins == before.pins and @letters.size == before.letters.size and every pin in @pins {
     (every at in pin.start..pin.end { @letters[at] == before.letters[at] })
       // This has the apostrophe of l' or po'.
-      and @keeps_gap_of(before, pin.end)
+      and before.counts_as_gap(pin.end, @gaps[pin.end])
       // These have the apostrophe of 'na, at the start of the phrase or after another word.
       and (pin.start > 0 or @gaps[0] == before.gaps[0])
       and keeps_opening(@gaps[pin.start], before.gaps[pin.start])
   }
 }
 
-// Whether this gap is as it was, except that an elision such as "l' amore" may have lost its space.
-pub spec fn Reading.keeps_gap_of(self, before: Reading, at: Int) -> Bool {
+// Whether these are the marks of this gap, except that an elision such as "l' amore" may have lost
+// its space.
+pub spec fn Reading.counts_as_gap(self, at: Int, marks: [Mark]) -> Bool {
   0 <= at < @gaps.size
-    and at < before.gaps.size
-    and (@gaps[at] == before.gaps[at]
-      or (0 < at < before.letters.size
-        and is_closed_up(@gaps[at], before.gaps[at])
-        and plain(before.letters[at]) is 'a' | 'e' | 'i' | 'o' | 'u' | 'h'))
+    and (marks == @gaps[at]
+      or (0 < at < @letters.size
+        and is_closed_up(marks, @gaps[at])
+        and plain(@letters[at]) is 'a' | 'e' | 'i' | 'o' | 'u' | 'h'))
+}
+
+// Whether an apostrophe and a space have become just the apostrophe.
+spec fn is_closed_up(gap: [Mark], before: [Mark]) -> Bool {
+  before.size == 2 and before[0] is '\'' | '’' and before[1] == ' ' and gap == before[..1]
 }
 
 // Whether a gap still ends with the marks that opened the next word: those after its last space,

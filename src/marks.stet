@@ -80,6 +80,9 @@ fn trim_apostrophes_at_end(marks: [Mark]) -> [Mark] {
 // A reading's marks, with its apostrophes told apart from its closing single quote, which is like
 // any other punctuation. Making one looks at the whole reading.
 pub type Punctuation { pub readonly reading: read Reading, closing_quote: Place? }
+  claim if @closing_quote is some(quote) {
+    quote.gap < @reading.gaps.size and quote.offset < @reading.gaps[quote.gap].size
+  }
 
 pub fn Punctuation.of(reading: Reading) -> Punctuation {
   Punctuation { reading, closing_quote: reading.closing_quote() }
@@ -117,6 +120,9 @@ pub fn Punctuation.is_quote_before(self, start: Size) -> Bool {
 // apostrophes of the word that's there now. Those are the ones straight after its letters, or if
 // these letters are another word, all that come before a space.
 pub fn Punctuation.without_apostrophes(self, span: Span) -> List<Mark> {
+  require span.start < span.end <= @reading.letters.size
+  claim span.end == @reading.letters.size or result.size <= 1 or result.last() == ' '
+
   gap = @reading.gaps[span.end]
   takes_all = gap.has(' ') and not is_word(@reading.gaps, span)
   var left = List<Mark>()

@@ -1,36 +1,34 @@
 // The pieces that a division can be made of, at each position in a reading's letters.
-import ./alphabet { Letter, has_accent, in_case_of, initial, is_apostrophe, is_capital, plain }
-import ./drifts { Drifts }
-import ./lexicon { Lexicon, Word }
-import ./punctuation as gaps { after_new_word }
-import ./reading { Ending, Punctuation, Reading, Span }
+import ./alphabet { Mark }
+import ./lexicon { Lexicon }
+import ./reading { Reading, Span }
+import ./spelling { Speller, Spelling }
 
 pub type Kind =
-  | pinned
-  // one of the writer's own words that's listed, and keeps the marks that follow it
-  | kept(Word)
-  | listed(Word)
+  | pinned(marks_after: List<Mark>)
+  | listed(Spelling)
   | leftover  // letters between words, which will be either added or stranded
 
 // It starts at the position that it's listed under.
 pub data Piece { end: Size, kind: Kind }
 
-// Whether a piece that starts here has the reading's letters, and leaves its pinned words alone.
+// Whether a piece that starts here has the reading's letters, and leaves its pinned words and the
+// marks that open the next word alone.
 pub spec fn fits(piece: Piece, start: Int, reading: Reading) -> Bool {
   if not (0 <= start < piece.end <= reading.letters.size) { return false }
   match piece.kind {
-    :pinned => true
+    :pinned(marks) => reading.counts_as_gap(piece.end, marks)
     :leftover => reading.is_unpinned(start, piece.end)
-    :kept(word) | :listed(word) => reading.is_unpinned(start, piece.end)
-      and word.letters.map(letter => plain(letter)) == reading.plain_letters()[start..piece.end]
+    :listed(spelling) =>
+      reading.is_unpinned(start, piece.end) and spelling.fits(start, piece.end, reading)
   }
 }
 
 // Whether a piece that starts here is the kind that it says it is.
 pub spec fn is_of_its_kind(piece: Piece, start: Int, reading: Reading, lexicon: Lexicon) -> Bool {
   match piece.kind {
-    :pinned => any pin in reading.pins { pin.start == start and pin.end == piece.end }
-    :kept(_) | :listed(_) => lexicon.knows(reading.plain_letters(), start, piece.end)
+    :pinned(_) => any pin in reading.pins { pin.start == start and pin.end == piece.end }
+    :listed(_) => lexicon.knows(reading.plain_letters(), start, piece.end)
     :leftover => not lexicon.knows(reading.plain_letters(), start, piece.end)
   }
 }
@@ -51,22 +49,28 @@ pub spec fn has_no_dead_end(pieces: [List<Piece>]) -> Bool {
 }
 
 // Returns the pieces that start at each letter.
-pub fn pieces_of(reading: Reading, drifts: Drifts, lexicon: Lexicon) -> List<List<Piece>> {
-  claim result.size == reading.letters.size
+pub fn pieces_of(speller: Speller) -> List<List<Piece>> {
+  claim result.size == speller.reading.letters.size
   claim has_no_dead_end(result)
   claim every start, pieces in result {
     every piece in pieces {
-      fits(piece, start, reading) and is_of_its_kind(piece, start, reading, lexicon)
+      fits(piece, start, speller.reading)
+        and is_of_its_kind(piece, start, speller.reading, speller.lexicon)
     }
   }
 
-  letters = reading.plain_letters()
-  punctuation = Punctuation.of(reading)
-  words = List.filled_by(
-    letters.size,
-    start => words_at(start, reading, drifts, punctuation, letters, lexicon),
-  )
-  pieces = List.filled_by(letters.size, start => words[start] + leftovers_at(start, reading, words))
+  reading = speller.reading
+  var pieces = List.filled_by(reading.size(), start => words_at(start, speller))
+  spec words = pieces
+  leftovers = List.filled_by(pieces.size, start => leftovers_at(start, reading, pieces))
+  for start in 0..pieces.size {
+    invariant pieces.size == words.size
+    invariant every at, listed in pieces {
+      listed == if at < start { words[at] + leftovers[at] } else { words[at] }
+    }
+
+    pieces[start].extend(leftovers[start])
+  }
 
   // A word can follow anything.
   prove every at, listed in words {
@@ -74,7 +78,7 @@ pub fn pieces_of(reading: Reading, drifts: Drifts, lexicon: Lexicon) -> List<Lis
   }
 
   // Outside the pins, a leftover starts wherever no word does.
-  prove every at in 0..letters.size {
+  prove every at in 0..words.size {
     if reading.is_outside_pins(at) { pieces[at].size > 0 and can_go_on(pieces, at, false) }
   }
 
@@ -82,91 +86,44 @@ pub fn pieces_of(reading: Reading, drifts: Drifts, lexicon: Lexicon) -> List<Lis
 }
 
 // Returns the pinned word that starts here, or else the listed ones from shortest to longest.
-fn words_at(
-  start: Size,
-  reading: Reading,
-  drifts: Drifts,
-  punctuation: Punctuation,
-  letters: [u8],
-  lexicon: Lexicon,
-) -> List<Piece> {
-  proved require letters == reading.plain_letters()
+fn words_at(start: Size, speller: Speller) -> List<Piece> {
   claim every piece in result {
-    fits(piece, start, reading) and is_of_its_kind(piece, start, reading, lexicon)
+    fits(piece, start, speller.reading)
+      and is_of_its_kind(piece, start, speller.reading, speller.lexicon)
   }
 
   claim every piece in result {
-    piece.kind is not :leftover and reading.is_outside_pins(piece.end)
+    piece.kind is not :leftover and speller.reading.is_outside_pins(piece.end)
   }
 
-  claim every pin in reading.pins { pin.start != start or result.size > 0 }
-  claim every end in start + 1..=letters.size {
-    if reading.is_unpinned(start, end) and lexicon.knows(letters, start, end) {
+  claim every pin in speller.reading.pins { pin.start != start or result.size > 0 }
+  claim every end in start + 1..=speller.reading.letters.size {
+    if speller.reading.is_unpinned(start, end)
+        and speller.lexicon.knows(speller.reading.plain_letters(), start, end) {
       result.size > 0 and result[0].end <= end
     }
   }
 
+  reading = speller.reading
   if reading.pins.first_where(pin => pin.start == start) is some(pin) {
-    return [Piece { end: pin.end, kind: :pinned }]
+    return [Piece { end: pin.end, kind: :pinned(speller.after_pinned_word(pin)) }]
   }
 
   var pieces = List<Piece>()
-  for end in start + 1..=min(reading.next_pinned(start), start + lexicon.longest) {
-    pieces.append(spellings_of(Span { start, end }, reading, drifts, punctuation, letters, lexicon))
-  }
-
-  pieces
-}
-
-// Returns a piece for each way that these letters are offered as a listed word: with a final
-// apostrophe, without one, or both. The writer's own way comes first.
-fn spellings_of(
-  span: Span,
-  reading: Reading,
-  drifts: Drifts,
-  punctuation: Punctuation,
-  letters: [u8],
-  lexicon: Lexicon,
-) -> List<Piece> {
-  Span { start, end } = span
-  first = lexicon.find(letters, span) else return []
-  other = lexicon.find_other(letters, span, first.ending)
-  if not drifts.is_own_word(reading, span) {
-    var pieces: List<Piece> = [Piece { end, kind: :listed(first) }]
-
-    // Before a closing quote, the two ways can look alike.
-    if other is some(word)
-        and after_new_word(punctuation, span, word.ending)
-          != after_new_word(punctuation, span, first.ending) {
-      pieces.push(Piece { end, kind: :listed(word) })
+  for end in start + 1..=min(reading.next_pinned(start), start + speller.lexicon.longest) {
+    invariant every earlier in start + 1..end {
+      if speller.lexicon.knows(reading.plain_letters(), start, earlier) {
+        pieces.size > 0 and pieces[0].end <= earlier
+      }
     }
 
-    return pieces
-  }
+    invariant every piece in pieces { piece.end < end }
 
-  // The writer's own word keeps her spelling, unless that lacks an accent or a capital.
-  var own = copy reading.letters[start..end]
-  if not own.any(letter => has_accent(letter)) and not lexicon.has_unaccented(letters[start..end]) {
-    own = List.filled_by(own.size, at => in_case_of(first.letters[at], own[at]))
-  }
-
-  if not lexicon.has_capitals_within(own) {
-    for at, listed in first.letters {
-      if is_capital(listed) { own[at] = initial(own[at]) }
+    span = Span { start, end }
+    if not speller.is_listed(span) { continue }
+    for spelling in take speller.spellings_of(span) {
+      pieces.push(Piece { end, kind: :listed(spelling) })
     }
-  }
-
-  kept = Word { letters: own, ending: lexicon.required_ending(letters, span) }
-  var pieces: List<Piece> = [Piece { end, kind: :kept(kept) }]
-
-  // If it's listed both ways, it can trade a lone space for an apostrophe, or the reverse.
-  if other is some(second)
-      and reading.has_break(end)
-      and reading.gaps[end] is [mark]
-      and (mark == ' ' or is_apostrophe(mark)) {
-    with_apostrophe = if first.ending is :whole { second.ending } else { first.ending }
-    ending: Ending = if mark == ' ' { with_apostrophe } else { :whole }
-    pieces.push(Piece { end, kind: :listed(Word { letters: own, ending }) })
   }
 
   pieces

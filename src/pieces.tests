@@ -4,12 +4,13 @@ import ./lexicon { WordLists }
 // Lists every piece by its letters, with leftovers in brackets and pinned words after a star.
 fn pieces_in(reading: Reading, words: Str) -> Text {
   var found = List<Text>()
-  for start, pieces in pieces_of(reading, Drifts.new(), WordLists.new([words], []).words) {
+  lists = WordLists.new([words], [])
+  for start, pieces in pieces_of(Speller.new(reading, Drifts.new(), lists.words)) {
     for piece in pieces {
       letters = reading.spelling(Span { start, end: piece.end })
       found.push(match piece.kind {
-        :pinned => "*{letters}"
-        :kept(_) | :listed(_) => letters
+        :pinned(_) => "*{letters}"
+        :listed(_) => letters
         :leftover => "[{letters}]"
       })
     }

@@ -1,11 +1,13 @@
 import ./drifts { Drifts }
 import ./lexicon { WordLists }
 import ./reading { Span }
+import ./spelling { Speller }
 
 // Returns the best divisions of the letters of `other`.
 fn divisions(other: Str, words: Str, spare: Size, count: Size = 9) -> List<Text> {
   reading = Reading.parse(other)
-  all_pieces = pieces.pieces_of(reading, Drifts.new(), WordLists.new([words], []).words)
+  lists = WordLists.new([words], [])
+  all_pieces = pieces.pieces_of(Speller.new(reading, Drifts.new(), lists.words))
   best_routes(all_pieces, reading, spare, count).map(route => {
     var parts = List<Text>(), start = 0
     for choice in route {

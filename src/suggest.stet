@@ -1,15 +1,14 @@
 // Suggests new divisions for one reading of a puzzle.
 //
 // The routes only choose among the pieces. The rules are kept here, whichever route is followed.
-import ./alphabet { Letter, Mark, is_capital, plain }
-import ./drifts { Drifts }
+import ./alphabet { Letter, is_capital }
 import ./lexicon { Lexicon, WordLists }
 import ./pieces { Piece, fits, is_of_its_kind }
-import ./punctuation as gaps
 import ./puzzle { Puzzle, Side }
 import ./ranking { Tally, capitals, tally_of, tally_up_to }
-import ./reading { Punctuation, Reading, Span, is_word, keeps_opening }
+import ./reading { Reading, Span }
 import ./routes { Route, progress }
+import ./spelling { Speller }
 
 part proofs/suggest
 
@@ -62,41 +61,24 @@ pub fn suggestions(puzzle: Puzzle, side: Side, lists: WordLists, count: Size) ->
 
   if spare < 0 or base.size() == 0 { return [] }
   other = puzzle.reading(side.other())
-  lexicon = lists.lexicon(side)
-  close_up_pinned_elisions(edit base, lexicon)
-  drifts = puzzle.drifts(side)
-  all_pieces = pieces.pieces_of(base, drifts, lexicon)
+  speller = Speller.new(base, puzzle.drifts(side), lists.lexicon(side))
+  all_pieces = pieces.pieces_of(speller)
   best = routes.best_routes(all_pieces, other, spare, count)
   scored_against: ProofOnly<Reading> = proof_only(other)
-  scored_by: ProofOnly<Lexicon> = proof_only(lexicon)
-  best.map(route => follow(route, all_pieces, base, drifts, side, spare, scored_against, scored_by))
-}
-
-// A pinned word isn't given an apostrophe. But if it's an elision already, it runs into the next.
-fn close_up_pinned_elisions(edit reading: Reading, lexicon: Lexicon) {
-  claim reading.letters == old reading.letters and reading.pins == old reading.pins
-  claim every at in 0..reading.gaps.size { reading.keeps_gap_of(old reading, at) }
-
-  letters = reading.plain_letters()
-  punctuation = Punctuation.of(reading)
-  elisions = reading.pins.filter(pin => {
-    lexicon.required_ending(letters, pin) is :elided and not punctuation.is_quote_after(pin.end)
-  })
-
-  for pin in elisions { reading.close_up(pin.end) }
+  best.map(route => follow(route, all_pieces, speller, side, spare, scored_against))
 }
 
 // Writes out the reading that a route stands for.
 fn follow(
   route: Route,
   all_pieces: [List<Piece>],
-  base: Reading,
-  drifts: Drifts,
+  speller: Speller,
   side: Side,
   room: Size,
   other: ProofOnly<Reading>,
-  lexicon: ProofOnly<Lexicon>,
 ) -> Reading {
+  spec base = speller.reading
+  spec lexicon = speller.lexicon
   proved require every start, listed in all_pieces {
     every piece in listed {
       fits(piece, start, base) and is_of_its_kind(piece, start, base, lexicon)
@@ -117,8 +99,7 @@ fn follow(
     == progress(route, all_pieces, other, room).tally
       .plus(Tally { added: if side is :picture { capitals(base.letters) } else { 0 } })
 
-  punctuation = Punctuation.of(base)
-  var divided = copy base, start = 0, spare = room
+  var divided = copy speller.reading, start = 0, spare = room
   for taken, choice in route {
     invariant divided.plain_letters() == base.plain_letters() and divided.keeps_pins_of(base)
     invariant 0 <= start <= base.letters.size and 0 <= spare <= room
@@ -132,16 +113,25 @@ fn follow(
       == Tally { ..tally_up_to(start, divided, side, other, lexicon), added: room - spare }
 
     piece = all_pieces[start][choice]
-    if piece.kind is not :pinned {
+    spec before = divided
+    if piece.kind is :pinned(marks) {
+      divided.write_gap(piece.end, marks)
+    } else {
+      // Leftovers can be long and many, so they're only spelled if a route takes them.
+      spelling = if piece.kind is :listed(listed) {
+        listed
+      } else {
+        speller.spellings_of(Span { start, end: piece.end })[0]
+      }
+
       is_added = routes.is_added(piece, start, spare)
-      is_own = drifts.is_own_word(base, Span { start, end: piece.end })
-      word = spell(piece, start, base, side, is_own, is_added)
+      word = spelling.letters_for(side, is_added)
       if is_added { spare -= word.size }
-      spec before = divided
-      divided.write_word(start, word, gap_after(piece, start, base, is_own, punctuation))
+      divided.write_word(start, word, spelling.marks)
       proof if side is :picture { capitals_of_new_word(before.letters, start, word) }
-      proof earlier_words_tally_alike(start, before, divided, side, other, lexicon)
     }
+
+    proof earlier_words_tally_alike(start, before, divided, side, other, lexicon)
 
     // The piece is now one whole word.
     prove (divided.gaps[..piece.end].find_last_where(gap => gap.size > 0) else 0) == start
@@ -158,50 +148,4 @@ fn follow(
   }
 
   divided
-}
-
-// Leftover letters that are one of the writer's own words keep her spelling.
-fn spell(
-  piece: Piece,
-  start: Size,
-  base: Reading,
-  side: Side,
-  is_own: Bool,
-  is_added: Bool,
-) -> List<Letter> {
-  proved require fits(piece, start, base)
-  claim result.map(letter => plain(letter)) == base.plain_letters()[start..piece.end]
-  claim side is :solution or every letter in result { is_capital(letter) == is_added }
-  claim side is :solution or capitals(result) == if is_added { result.size } else { 0 }
-
-  current = base.letters[start..piece.end]
-  word = match piece.kind {
-    :kept(listed) | :listed(listed) => copy listed.letters
-    _ if is_own => copy current
-    else => current.map(letter => alphabet.bare_small(letter))
-  }
-
-  if is_added { return word.map(letter => alphabet.capital(letter)) }
-  if side is :picture { word.map(letter => alphabet.small(letter)) } else { word }
-}
-
-fn gap_after(
-  piece: Piece,
-  start: Size,
-  base: Reading,
-  is_own: Bool,
-  punctuation: Punctuation,
-) -> List<Mark> {
-  proved require fits(piece, start, base) and punctuation.reading == base
-  proved require not is_own or is_word(base.gaps, Span { start, end: piece.end })
-  claim piece.end == base.letters.size
-    or (result.size > 0 and keeps_opening(result, base.gaps[piece.end]))
-
-  span = Span { start, end: piece.end }
-  match piece.kind {
-    :listed(word) => gaps.after_new_word(punctuation, span, word.ending)
-    _ if not is_own => gaps.after_new_word(punctuation, span, :whole)
-    :kept(word) => gaps.after_own_word(punctuation, piece.end, word.ending)
-    else => base.gaps[piece.end]
-  }
 }
