@@ -3,9 +3,9 @@ import printf
 import ./puzzle { Puzzle }
 
 pub fn card(puzzle: Puzzle) -> Text {
-  var text = "Rebus {puzzle.solution.printed_lengths()}\n"
-  text.add("Pictures: {puzzle.picture.text()}\n")
-  text.add("Solution: {puzzle.solution.text()}\n")
+  var text = "Rebus {puzzle.solution().printed_lengths()}\n"
+  text.add("Pictures: {puzzle.picture().text()}\n")
+  text.add("Solution: {puzzle.solution().text()}\n")
   if not puzzle.notes.is_blank() {
     text.add("Drawing notes:\n")
     for line in puzzle.notes.lines() { text.add("  {printable(line)}\n") }

@@ -48,12 +48,12 @@ test "pinned words are still pinned after a continuation" {
   var own = amore_desk("amo re", "Amore", 1)
   _ = own.press("{switch_list}{pin}\r")
   expect own.readings() == "Amore momento / amo remo mento"
-  expect own.editor.puzzle().solution.pins == [Span { start: 0, end: 5 }]
+  expect own.editor.puzzle().solution().pins == [Span { start: 0, end: 5 }]
 
   var other = amore_desk("amo re", "Amore ", 0)
   _ = other.press("\t{pin}{shift_tab}{switch_list}\r")
   expect other.readings() == "Amore amore / amo re amo re"
-  expect other.editor.puzzle().picture.pins == [Span { start: 3, end: 5 }]
+  expect other.editor.puzzle().picture().pins == [Span { start: 3, end: 5 }]
 }
 
 test "a continuation after an elided word keeps the elision in the word lengths" {
@@ -82,5 +82,5 @@ test "Enter gives just the solution that the row showed, whichever row of whiche
 
   row = selected_row(desk.press("")).replace("[", "").replace("]", "")
   _ = desk.press("\r")
-  expect " {row}".contains(" {desk.editor.puzzle().solution.text().trim()} ")
+  expect " {row}".contains(" {desk.editor.puzzle().solution().text().trim()} ")
 }

@@ -89,7 +89,7 @@ fn additions(puzzle: Puzzle, side: Side, entries: [Entry]) -> List<Text> {
 type Order = (Int, Int, Int, Int, Text)
 
 fn order_of(puzzle: Puzzle) -> Order {
-  Puzzle { picture, solution, .. } = puzzle
+  (picture, solution) = (puzzle.picture(), puzzle.solution())
   size = solution.letters.size
   breaks = List.filled_by(size - 1, at => at + 1).filter(at => solution.gaps[at].size > 0)
   (
@@ -102,7 +102,7 @@ fn order_of(puzzle: Puzzle) -> Order {
 }
 
 fn outcome(puzzle: Puzzle, side: Side, addition: Str, lists: WordLists) -> Puzzle? {
-  var typed = copy puzzle, place = puzzle.reading(side).end_of_gap(puzzle.solution.size())
+  var typed = copy puzzle, place = puzzle.reading(side).end_of_gap(puzzle.solution().size())
   for symbol in alphabet.symbols_of(addition) catch _ { panic("they're letters and marks") } {
     place = typed.insert(side, place, symbol)
   }
@@ -124,10 +124,11 @@ fn check_against_model(puzzle: Puzzle, entries: [Entry]) {
       for one in found {
         expect allowed.has(one) and found.count(other => other == one) == 1
         expect one.reading(side).text().starts_with(puzzle.reading(side).text())
-        expect one.picture.pins == puzzle.picture.pins and one.solution.pins == puzzle.solution.pins
+        expect one.picture().pins == puzzle.picture().pins
+          and one.solution().pins == puzzle.solution().pins
 
-        (was, now) = ("{puzzle.solution.letters[0]}", "{one.solution.letters[0]}")
-        is_hers = side is :solution or puzzle.solution.pins.any(pin => pin.start == 0)
+        (was, now) = ("{puzzle.solution().letters[0]}", "{one.solution().letters[0]}")
+        is_hers = side is :solution or puzzle.solution().pins.any(pin => pin.start == 0)
         expect now == if is_hers { was } else { upper(now) }
       }
 

@@ -85,9 +85,9 @@ fn stems_of(
 // Counts the added letters that stay when this side goes on: all that she typed if it's the picture
 // reading, and otherwise the pinned ones.
 fn fixed_added_count(puzzle: Puzzle, side: Side) -> Int {
-  letters = puzzle.picture.letters
+  letters = puzzle.picture().letters
   if side is :picture { return side.added_count(letters) }
-  puzzle.picture.pins.sum(pin => Side.picture.added_count(letters[pin.start..pin.end]))
+  puzzle.picture().pins.sum(pin => Side.picture.added_count(letters[pin.start..pin.end]))
 }
 
 // Returns every string of plain letters that's no longer than this, starting with the empty one.

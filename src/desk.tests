@@ -51,12 +51,12 @@ pub fn screen_after(keys: Str) -> Text {
 pub fn readings_after(keys: Str) -> (Text, Text) {
   var desk = Desk.new()
   _ = desk.press(keys)
-  (desk.editor.puzzle().picture.text(), desk.editor.puzzle().solution.text())
+  (desk.editor.puzzle().picture().text(), desk.editor.puzzle().solution().text())
 }
 
 // Returns the solution, a slash and the picture reading.
 pub fn Desk.readings(self) -> Text {
-  "{@editor.puzzle().solution.text()} / {@editor.puzzle().picture.text()}"
+  "{@editor.puzzle().solution().text()} / {@editor.puzzle().picture().text()}"
 }
 
 pub fn selected_row(frame: Frame) -> Text { ui.highlighted_text(frame).words().list().join(" ") }

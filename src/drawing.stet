@@ -79,8 +79,8 @@ pub fn draw_strip(
   left = -scroll_to(2 * in_view, frame.columns)
   frame.put_row(left, 0, brackets(solution, "┌", "┬", "┐"))
   frame.put_row(left, 2, brackets(picture, "└", "┴", "┘"))
-  for at, letter in puzzle.picture.letters {
-    if puzzle.picture.has_break(at) and puzzle.solution.has_break(at) {
+  for at, letter in puzzle.picture().letters {
+    if puzzle.picture().has_break(at) and puzzle.solution().has_break(at) {
       frame.put(left + 2 * at, 1, "│", shared_break_style)
     }
 

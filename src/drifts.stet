@@ -20,9 +20,9 @@ pub fn Drifts.was_spelled(self, at: Size) -> Bool {
   not @all.any(drift => has_letter(drift.word, at) and drift.spelled.is_empty())
 }
 
-// After a letter from the other reading has been put here. `was_inside` says whether that was in
-// the middle of a word.
-pub fn Drifts.follow_insertion(edit self, reading: Reading, at: Size, was_inside: Bool) {
+// After a letter from the other reading has been put here. `was_inside_word` says whether that was
+// in the middle of a word.
+pub fn Drifts.follow_insertion(edit self, reading: Reading, at: Size, was_inside_word: Bool) {
   joins_before = not is_edge(reading.gaps, at)
   joins_after = not is_edge(reading.gaps, at + 1)
   for edit drift in @all {
@@ -32,7 +32,7 @@ pub fn Drifts.follow_insertion(edit self, reading: Reading, at: Size, was_inside
     }
   }
 
-  if was_inside and not joins_before {
+  if was_inside_word and not joins_before {
     // A small letter splits added letters in two, and stands between them.
     @all.retain(drift => not has_letter(drift.word, at))
     for near in at - 1..=at + 1 {

@@ -35,7 +35,7 @@ pub type Editor {
 }
 
 pub fn Editor.new(take puzzle: Puzzle, take lists: WordLists) -> Editor {
-  cursor = puzzle.solution.end()
+  cursor = puzzle.solution().end()
   words = lists.words.size().with_noun("word", "words")
   pictures = lists.pictures.size().with_noun("picture", "pictures")
   var notice = "Your lists have {words} and {pictures}."

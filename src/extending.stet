@@ -52,8 +52,8 @@ pub fn Joint.symbols_for(self, added: [u8], word: Word, side: Side) -> List<Symb
 // What every continuation of this side of the puzzle has to be.
 pub spec fn continues(longer: Puzzle, puzzle: Puzzle, side: Side) -> Bool {
   longer.goes_on_from(puzzle, side)
-    and capitals(longer.picture.letters) <= puzzle.added_limit
-    and (side is :solution or longer.solution.begins_as_sentence())
+    and capitals(longer.picture().letters) <= puzzle.added_limit
+    and (side is :solution or longer.solution().begins_as_sentence())
 }
 
 pub spec fn strands_nothing(puzzle: Puzzle, side: Side, lists: WordLists) -> Bool {

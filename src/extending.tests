@@ -53,7 +53,7 @@ test "added letters can't follow an elided word or other added letters" {
 fn after(puzzle: Puzzle, side: Side, typed: Str) -> Text? {
   lists = WordLists.new(["amore morte"], ["amo re remo tè"])
   longer = try extended(puzzle, side, alphabet.symbols_of(typed), lists)
-  "{longer.picture.text()} / {longer.solution.text()}"
+  "{longer.picture().text()} / {longer.solution().text()}"
 }
 
 test "the other reading gets its first division, unless that strands a letter" {

@@ -70,7 +70,7 @@ test "the last message names the rescue file, which has the puzzle as it was lef
 
   rescued = Fs.files["p.json.rescue2"]
   puzzle = puzzle_file.decode(rescued)
-  expect puzzle.solution.text() == "remo" and puzzle.solution.pins.size == 1
+  expect puzzle.solution().text() == "remo" and puzzle.solution().pins.size == 1
   expect puzzle.notes == "An oar" and Stdout.out.ends_with(rescued)
 }
 

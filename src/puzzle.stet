@@ -1,7 +1,8 @@
 // Two readings of one string of letters. Every change to either goes through this module.
 import ./alphabet { Letter, Symbol, is_capital }
 import ./drifts { Drifts }
-import ./reading { Place, Reading, Span, is_edge }
+import ./phrase { Phrase }
+import ./reading { Place, Reading, Span }
 
 pub table Side | title: Str        | label: Str {
   picture      | "picture reading" | "Pictures"
@@ -18,59 +19,60 @@ pub fn Side.added_count(self, letters: [Letter]) -> Int {
 }
 
 pub type Puzzle {
-  pub readonly picture: Reading,
-  pub readonly solution: Reading,
+  picture_phrase: Phrase,
+  solution_phrase: Phrase,
   // The most added letters that a suggestion may have.
   pub added_limit: Size = 4,
   // What the illustrator should draw.
   pub notes: Text = "",
-  // These aren't saved, so in a puzzle that's opened every spelling is the writer's.
-  picture_drifts: Drifts = Drifts.new(),
-  solution_drifts: Drifts = Drifts.new(),
 }
   // **Same letters.** The readings agree letter for letter, apart from accents and case.
-  claim @picture.plain_letters() == @solution.plain_letters()
+  claim @picture_phrase.reading.plain_letters() == @solution_phrase.reading.plain_letters()
 
-pub fn Puzzle.new() -> Puzzle { Puzzle { picture: Reading.new(), solution: Reading.new() } }
+pub fn Puzzle.new() -> Puzzle {
+  Puzzle {
+    picture_phrase: Phrase.new(:picture, Reading.new()),
+    solution_phrase: Phrase.new(:solution, Reading.new()),
+  }
+}
 
 // Returns none if the readings don't have the same letters.
 pub fn Puzzle.of(take picture: Reading, take solution: Reading, added_limit: Size) -> Puzzle? {
   if picture.plain_letters() != solution.plain_letters() { return none }
-  picture.separate_capitals()
-  Puzzle { picture, solution, added_limit }
+  Puzzle {
+    picture_phrase: Phrase.new(:picture, picture),
+    solution_phrase: Phrase.new(:solution, solution),
+    added_limit,
+  }
 }
 
-pub fn Puzzle.reading(self, side: Side) -> read Reading {
-  if side is :picture { @picture } else { @solution }
+fn Puzzle.phrase(self, side: Side) -> read Phrase {
+  if side is :picture { @picture_phrase } else { @solution_phrase }
 }
 
-pub fn Puzzle.drifts(self, side: Side) -> read Drifts {
-  if side is :picture { @picture_drifts } else { @solution_drifts }
-}
+pub fn Puzzle.reading(self, side: Side) -> read Reading { @phrase(side).reading }
+
+pub fn Puzzle.picture(self) -> read Reading { @picture_phrase.reading }
+
+pub fn Puzzle.solution(self) -> read Reading { @solution_phrase.reading }
+
+pub fn Puzzle.drifts(self, side: Side) -> read Drifts { @phrase(side).drifts }
 
 // Whether the two would be shown and saved alike.
 pub fn Puzzle.is_written_as(self, other: Puzzle) -> Bool {
-  @picture == other.picture
-    and @solution == other.solution
+  @picture() == other.picture()
+    and @solution() == other.solution()
     and @added_limit == other.added_limit
     and @notes == other.notes
 }
 
-// For a suggested reading, whose unpinned words are all spelled for the letters that they have.
+// Returns the puzzle with a suggested reading on this side.
 pub fn Puzzle.with_reading(self, side: Side, take reading: Reading) -> Puzzle {
   proved require reading.plain_letters() == @reading(side).plain_letters()
 
   match side {
-    :picture => Puzzle {
-      ..self,
-      picture_drifts: @picture_drifts.pinned_in(reading),
-      picture: reading,
-    }
-    :solution => Puzzle {
-      ..self,
-      solution_drifts: @solution_drifts.pinned_in(reading),
-      solution: reading,
-    }
+    :picture => Puzzle { ..self, picture_phrase: @picture_phrase.with_reading(reading) }
+    :solution => Puzzle { ..self, solution_phrase: @solution_phrase.with_reading(reading) }
   }
 }
 
@@ -89,53 +91,29 @@ pub fn Puzzle.insert(edit self, side: Side, place: Place, symbol: Symbol) -> Pla
     result == @reading(side).end() and @goes_on_from(old self, side)
   }
 
-  was_inside = not is_edge(@reading(side.other()).gaps, place.gap)
-  after = match side {
-    :picture => insert_in(edit @picture, edit @solution, place, symbol)
-    :solution => insert_in(edit @solution, edit @picture, place, symbol)
+  match side {
+    :picture => insert_in(edit @picture_phrase, edit @solution_phrase, place, symbol)
+    :solution => insert_in(edit @solution_phrase, edit @picture_phrase, place, symbol)
   }
-
-  // A paste comes here for each symbol, so this looks only at the gaps beside the new one.
-  for gap in place.gap..after.gap + 1 {
-    invariant if place == (old self).reading(side).end() {
-      after == @reading(side).end() and @goes_on_from(old self, side)
-    }
-
-    @picture.separate_capitals_at(gap)
-  }
-
-  edit own = if side is :picture { @picture_drifts } else { @solution_drifts }
-  if symbol is :letter(_) {
-    own.note_typed_letter(place.gap)
-    edit other = if side is :picture { @solution_drifts } else { @picture_drifts }
-    other.follow_insertion(
-      if side is :picture { @solution } else { @picture },
-      place.gap,
-      was_inside,
-    )
-  } else {
-    own.note_mark(if side is :picture { @picture } else { @solution }, place)
-  }
-
-  @settle_drifts()
-  after
 }
 
-fn insert_in(edit own: Reading, edit other: Reading, place: Place, symbol: Symbol) -> Place {
-  proved require own.plain_letters() == other.plain_letters()
-  claim own.plain_letters() == other.plain_letters()
-  claim if place == (old own).end() {
-    result == own.end() and own.only_adds_to(old own) and other.has_pinned_words_of(old other)
+fn insert_in(edit own: Phrase, edit other: Phrase, place: Place, symbol: Symbol) -> Place {
+  proved require own.reading.plain_letters() == other.reading.plain_letters()
+  claim own.reading.plain_letters() == other.reading.plain_letters()
+  claim if place == (old own).reading.end() {
+    result == own.reading.end()
+      and own.reading.only_adds_to(old own.reading)
+      and other.reading.has_pinned_words_of(old other.reading)
   }
 
   match symbol {
     :mark(mark) => {
-      own.insert_mark(place, mark)
+      own.type_mark(place, mark)
       Place { ..place, offset: place.offset + 1 }
     }
     :letter(letter) => {
-      own.insert_letter(place, letter)
-      other.follow_insertion(place.gap, alphabet.bare_small(letter))
+      own.type_letter(place, letter)
+      other.follow_insertion(place.gap, letter)
       Place { gap: place.gap + 1 }
     }
   }
@@ -145,48 +123,23 @@ fn insert_in(edit own: Reading, edit other: Reading, place: Place, symbol: Symbo
 // reading too.
 pub fn Puzzle.erase(edit self, side: Side, place: Place) {
   match side {
-    :picture =>
-      erase_in(edit @picture, edit @picture_drifts, edit @solution, edit @solution_drifts, place)
-    :solution =>
-      erase_in(edit @solution, edit @solution_drifts, edit @picture, edit @picture_drifts, place)
+    :picture => erase_in(edit @picture_phrase, edit @solution_phrase, place)
+    :solution => erase_in(edit @solution_phrase, edit @picture_phrase, place)
   }
-
-  @picture.separate_capitals()
-  @settle_drifts()
 }
 
-fn erase_in(
-  edit own: Reading,
-  edit own_drifts: Drifts,
-  edit other: Reading,
-  edit other_drifts: Drifts,
-  place: Place,
-) {
-  proved require own.plain_letters() == other.plain_letters()
-  claim own.plain_letters() == other.plain_letters()
+fn erase_in(edit own: Phrase, edit other: Phrase, place: Place) {
+  proved require own.reading.plain_letters() == other.reading.plain_letters()
+  claim own.reading.plain_letters() == other.reading.plain_letters()
 
-  if place != own.end_of_gap(place.gap) {
-    own_drifts.note_mark(own, place)
-    return own.remove_mark(place)
-  }
-
-  own_drifts.note_erased_letter(place.gap)
-  own.remove_letter(place.gap)
-  was_spelled = other_drifts.was_spelled(place.gap)
-  other_drifts.follow_removal(other, place.gap)
-  other.follow_removal(place.gap, was_spelled)
-}
-
-fn Puzzle.settle_drifts(edit self) {
-  @picture_drifts.settle(@picture)
-  @solution_drifts.settle(@solution)
+  if place != own.reading.end_of_gap(place.gap) { return own.erase_mark(place) }
+  own.erase_letter(place.gap)
+  other.follow_removal(place.gap)
 }
 
 pub fn Puzzle.toggle_pin(edit self, side: Side, word: Span) {
   match side {
-    // allow(slow-guard): it looks at one word, once for a key.
-    :picture => @picture.toggle_pin(word)
-    // allow(slow-guard): as above.
-    :solution => @solution.toggle_pin(word)
+    :picture => @picture_phrase.toggle_pin(word)
+    :solution => @solution_phrase.toggle_pin(word)
   }
 }

@@ -9,7 +9,7 @@ fn typed(side: Side, text: Str) -> Puzzle {
   puzzle
 }
 
-fn Puzzle.texts(self) -> (Text, Text) { (@picture.text(), @solution.text()) }
+fn Puzzle.texts(self) -> (Text, Text) { (@picture().text(), @solution().text()) }
 
 test "the other reading gets the letters, and not the accents, capitals or punctuation" {
   expect typed(:solution, "L'età, sì!").texts() == ("letasi", "L'età, sì!")
@@ -17,7 +17,7 @@ test "the other reading gets the letters, and not the accents, capitals or punct
 }
 
 test "added letters are always a word of their own" {
-  expect typed(:picture, "CAsediaMOre").picture.text() == "CA sedia MO re"
+  expect typed(:picture, "CAsediaMOre").picture().text() == "CA sedia MO re"
 
   var puzzle = typed(:picture, "RI")
   puzzle.type_text(:solution, Place { gap: 1 }, "e")
@@ -44,7 +44,7 @@ test "a word that's erased from the other reading leaves no stray space" {
     each(("a re", 0, "re"), ("re a me", 2, "re me"), ("re a!", 2, "re!"), ("«a»", 0, ""))
   var puzzle = typed(:solution, text)
   puzzle.erase(:picture, Place { gap: at })
-  expect puzzle.solution.text() == left
+  expect puzzle.solution().text() == left
 }
 
 fn Puzzle.pinned(self, side: Side) -> List<Text> {
@@ -63,7 +63,7 @@ test "a pin follows its word" {
   puzzle.type_text(each(Side.all), Place { gap: 0 }, "to")
   puzzle.erase(:picture, Place { gap: 3 })
   puzzle.erase(:picture, Place { gap: 5 })
-  expect puzzle.solution.text() == "tor di are" and puzzle.pinned(:solution) == ["di"]
+  expect puzzle.solution().text() == "tor di are" and puzzle.pinned(:solution) == ["di"]
 }
 
 test "letters typed beside a pinned word don't join it" {
@@ -71,7 +71,7 @@ test "letters typed beside a pinned word don't join it" {
   puzzle.type_text(each(Side.all), Place { gap: 4 }, "un")
   puzzle.type_text(:solution, Place { gap: 2, offset: 1 }, "io")
   puzzle.erase(:solution, Place { gap: 6 })
-  expect puzzle.solution.text() == "re io di un mare" and puzzle.pinned(:solution) == ["di"]
+  expect puzzle.solution().text() == "re io di un mare" and puzzle.pinned(:solution) == ["di"]
 }
 
 test "changing a pinned word unpins it" {
@@ -82,7 +82,7 @@ test "changing a pinned word unpins it" {
     else => puzzle.erase(each(Side.all), Place { gap: 3 })
   }
 
-  expect puzzle.solution.pins.is_empty()
+  expect puzzle.solution().pins.is_empty()
 }
 
 test "a space in the other reading leaves a pin alone" {
@@ -93,7 +93,7 @@ test "a space in the other reading leaves a pin alone" {
 
 fn with_word_pinned(solution: Str, word: Size) -> Puzzle {
   var puzzle = typed(:solution, solution)
-  puzzle.toggle_pin(:solution, puzzle.solution.words()[word])
+  puzzle.toggle_pin(:solution, puzzle.solution().words()[word])
   puzzle
 }
 
@@ -108,14 +108,14 @@ test "a letter from the other reading doesn't come between a pinned word and its
 
   var puzzle = with_word_pinned(solution, word)
   puzzle.type_text(:picture, Place { gap: at }, "re")
-  expect puzzle.solution.text() == expected
+  expect puzzle.solution().text() == expected
 }
 
 test "two pinned words both keep their apostrophes" {
   var puzzle = with_word_pinned(each("po''na", "po' 'na"), 0)
   puzzle.toggle_pin(:solution, Span { start: 2, end: 4 })
   puzzle.type_text(:picture, Place { gap: 2 }, "re")
-  expect puzzle.solution.text() == "po' re 'na"
+  expect puzzle.solution().text() == "po' re 'na"
 }
 
 test "a word that's erased from the other reading doesn't take a pinned word's apostrophe" {
@@ -124,7 +124,7 @@ test "a word that's erased from the other reading doesn't take a pinned word's a
 
   var puzzle = with_word_pinned(solution, word)
   puzzle.erase(:picture, Place { gap: at })
-  expect puzzle.solution.text() == expected
+  expect puzzle.solution().text() == expected
 }
 
 test "a word that's erased from the other reading doesn't leave its apostrophe on a neighbor" {
@@ -142,11 +142,11 @@ test "a word that's erased from the other reading doesn't leave its apostrophe o
   }
 
   for _ in 0..2 { puzzle.erase(:picture, Place { gap: at }) }
-  expect puzzle.solution.text() == expected
+  expect puzzle.solution().text() == expected
 }
 
 // A word list is an easy thing to paste by mistake. If each letter looked at all of the others,
 // this would run out of time.
 test "a very long paste doesn't freeze the editor" {
-  expect typed(:solution, "rosa ".repeat(50_000)).picture.size() == 200_000
+  expect typed(:solution, "rosa ".repeat(50_000)).picture().size() == 200_000
 }

@@ -30,13 +30,13 @@ Invalid is Shown {
 
 pub fn encode(puzzle: Puzzle) -> Text {
   saved = Saved {
-    pictures: puzzle.picture.text(),
-    solution: puzzle.solution.text(),
-    word_lengths: puzzle.solution.printed_lengths(),
+    pictures: puzzle.picture().text(),
+    solution: puzzle.solution().text(),
+    word_lengths: puzzle.solution().printed_lengths(),
     notes: puzzle.notes,
     added_limit: puzzle.added_limit,
-    pinned_pictures: pin_numbers(puzzle.picture),
-    pinned_solution: pin_numbers(puzzle.solution),
+    pinned_pictures: pin_numbers(puzzle.picture()),
+    pinned_solution: pin_numbers(puzzle.solution()),
   }
 
   json.pretty(json.encode(saved)) + "\n"

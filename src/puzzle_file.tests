@@ -18,7 +18,7 @@ const example = """
 
 test "a file holds the readings, the word lengths, the notes, the limit and the pins" {
   puzzle = decode(example)
-  expect puzzle.picture.pins.map(pin => puzzle.picture.spelling(pin)) == ["re"]
+  expect puzzle.picture().pins.map(pin => puzzle.picture().spelling(pin)) == ["re"]
   expect puzzle.added_limit == 2 and puzzle.notes.lines().size == 2
   expect encode(puzzle) == example
 }

@@ -37,7 +37,7 @@ fn files_on_disk() -> Map<Text, Text> {
   var files = Map<Text, Text>()
   main_host().edit_disk(disk => {
     for name, bytes in disk.files {
-      files[name] = puzzle_file.decode(bytes).solution.text() catch _ { bytes.utf8_lossy() }
+      files[name] = puzzle_file.decode(bytes).solution().text() catch _ { bytes.utf8_lossy() }
     }
   })
 

@@ -44,7 +44,7 @@ test "a kill or a power cut during a save leaves the old puzzle or the new one" 
     })
 
     power_loss()
-    solution = puzzle_file.decode(read_file("p.json") else panic("it's gone")).solution.text()
+    solution = puzzle_file.decode(read_file("p.json") else panic("it's gone")).solution().text()
     expect solution == "remo" or (solution == "re" and not is_saved)
   })
 }

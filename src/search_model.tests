@@ -51,7 +51,7 @@ fn Model.new(puzzle: Puzzle, side: Side, entries: [Entry]) -> Model {
     usable = entries.filter(entry => not entry.is_picture) + usable
   }
 
-  letters = bare(text_of(puzzle.solution.letters))
+  letters = bare(text_of(puzzle.solution().letters))
   var listed = Map<Span, List<Entry>>()
   for entry in usable {
     word = bare(entry.spelling())

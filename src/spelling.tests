@@ -16,11 +16,12 @@ fn desk_after(keys: Str) -> Desk {
 fn offered(desk: Desk) -> List<Text> {
   match desk.editor.board.suggestions {
     :divisions(divisions) => divisions.map(division => division.text())
-    :continuations(puzzles) => puzzles.map(one => "{one.solution.text()} / {one.picture.text()}")
+    :continuations(puzzles) =>
+      puzzles.map(one => "{one.solution().text()} / {one.picture().text()}")
   }
 }
 
-fn solution_of(desk: Desk) -> Text { desk.editor.puzzle().solution.text() }
+fn solution_of(desk: Desk) -> Text { desk.editor.puzzle().solution().text() }
 
 test "a word that grows from the other reading is spelled afresh" {
   (keys, expected) = each(
@@ -36,7 +37,7 @@ test "a word that grows from the other reading is spelled afresh" {
 
 test "an elision that has grown is no longer one in the word lengths" {
   desk = desk_after("Quest'anno\t{home}{right.repeat(5)}O\r")
-  expect desk.editor.puzzle().solution.printed_lengths() == "(6 4)"
+  expect desk.editor.puzzle().solution().printed_lengths() == "(6 4)"
 }
 
 test "a continuation spells the other reading's last word afresh" {
@@ -103,10 +104,10 @@ test "a word gets the apostrophe or capital that it's listed with, and pins stay
   )
 
   var desk = desk_after(keys)
-  pins = copy desk.editor.puzzle().solution.pins
+  pins = copy desk.editor.puzzle().solution().pins
   expect offered(desk)[0] == expected
   expect desk.press("\r").text().contains("Rebus {lengths}") and solution_of(desk) == expected
-  expect desk.editor.puzzle().solution.pins == pins and pins.size == keys.count(pin)
+  expect desk.editor.puzzle().solution().pins == pins and pins.size == keys.count(pin)
 }
 
 fn continued(puzzle: Puzzle, words: Str, pictures: Str) -> List<Text> {

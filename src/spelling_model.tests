@@ -56,9 +56,9 @@ fn Model.follow(edit self, take puzzle: Puzzle, side: Side, place: Place, is_apo
   before = replace(edit self, Model { puzzle })
 
   // Each letter is labeled with its old position, and a new one with -1.
-  var labels = List.filled_by(before.puzzle.solution.size(), at => at)
-  if @puzzle.solution.size() > labels.size { labels.insert(place.gap, -1) }
-  if @puzzle.solution.size() < labels.size { _ = labels.remove(place.gap) }
+  var labels = List.filled_by(before.puzzle.solution().size(), at => at)
+  if @puzzle.solution().size() > labels.size { labels.insert(place.gap, -1) }
+  if @puzzle.solution().size() < labels.size { _ = labels.remove(place.gap) }
 
   for each_side in Side.all {
     for word in copy @puzzle.reading(each_side).words() {

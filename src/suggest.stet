@@ -33,8 +33,8 @@ pub spec fn are_ranked(list: [Reading], puzzle: Puzzle, side: Side, lists: WordL
 // There's nothing to suggest if the puzzle is empty, or if the added letters that are pinned are
 // already over the limit.
 pub spec fn can_suggest(puzzle: Puzzle, side: Side) -> Bool {
-  puzzle.solution.letters.size > 0
-    and (side is :solution or puzzle.picture.pinned_capitals() <= puzzle.added_limit)
+  puzzle.solution().letters.size > 0
+    and (side is :solution or puzzle.picture().pinned_capitals() <= puzzle.added_limit)
 }
 
 // Returns up to `count` readings, best first.

@@ -46,7 +46,7 @@ test "a pinned word keeps its apostrophe when its neighbors are divided again" {
   )
 
   var puzzle = both_readings(phrase)
-  puzzle.toggle_pin(:solution, puzzle.solution.words()[word])
+  puzzle.toggle_pin(:solution, puzzle.solution().words()[word])
   expect suggested(puzzle, :solution)[0] == expected
 }
 
@@ -83,7 +83,7 @@ fn with_solution(solution: Str) -> Puzzle {
 
 fn with_first_word_pinned(solution: Str) -> Puzzle {
   var puzzle = with_solution(solution)
-  puzzle.toggle_pin(:solution, puzzle.solution.words()[0])
+  puzzle.toggle_pin(:solution, puzzle.solution().words()[0])
   puzzle
 }
 

@@ -50,7 +50,7 @@ test "drawing notes can have any characters, on several lines" {
   var desk = Desk.new()
   expect desk.press("re\t\t2 re\rsul trono").text().contains("sul trono")
   expect desk.editor.puzzle().notes == "2 re\nsul trono"
-    and desk.editor.puzzle().solution.text() == "re"
+    and desk.editor.puzzle().solution().text() == "re"
   _ = desk.press(undo)
   expect desk.editor.puzzle().notes == "2 re\nsul tron"
 }
@@ -72,7 +72,7 @@ test "a very long paste is answered, wherever it goes, and can be undone" {
   _ = desk.press("mare{pin}{each("", "{home}\t")}")
   before = copy desk.editor.puzzle()
   desk.editor.type_text("l'oroRIrosa ".repeat(10_000))
-  expect desk.editor.puzzle().solution.size() == 100_004
+  expect desk.editor.puzzle().solution().size() == 100_004
   desk.editor.undo()
   expect desk.editor.puzzle() == before
 }

@@ -75,17 +75,18 @@ fn is_capital(letter: Char) -> Bool { letter is 'A'..='Z' | 'È' | 'É' }
 // The rules that hold after any key.
 fn check_rules(editor: Editor, screen: Str) {
   puzzle = editor.puzzle()
-  expect plain_words(puzzle.picture.text()).join("") == plain_words(puzzle.solution.text()).join("")
+  expect plain_words(puzzle.picture().text()).join("")
+    == plain_words(puzzle.solution().text()).join("")
   expect puzzle.reading(editor.side()).has_place(editor.cursor)
 
   // Added letters are a word of their own.
-  letters = puzzle.picture.letters
+  letters = puzzle.picture().letters
   for at in 1..letters.size {
     expect is_capital(letters[at - 1]) == is_capital(letters[at])
-      or puzzle.picture.gaps[at].size > 0
+      or puzzle.picture().gaps[at].size > 0
   }
 
-  lengths = expected_lengths(puzzle.solution.text())
+  lengths = expected_lengths(puzzle.solution().text())
   file = puzzle_file.encode(puzzle)
   if lengths.size < 62 { expect screen.contains("Rebus {lengths}") }
   expect card(puzzle).starts_with("Rebus {lengths}\n")
@@ -272,7 +273,7 @@ fn check_pins_stay(was: Reading, now: Reading) {
 }
 
 fn check_enter(before: Editor, after: Editor) {
-  solution = after.puzzle().solution
+  solution = after.puzzle().solution()
   if before.side() is :picture and before.board.count() > 0 {
     expect is_capital(solution.letters[0]) or solution.pins.any(pin => pin.start == 0)
   }
@@ -292,7 +293,7 @@ fn check_continuation(offered: [Puzzle], before: Editor, after: Editor) {
   own = chosen.reading(before.side()).text()
   expect after.puzzle() == chosen and cursor_index(after) == own.char_count()
   expect own.starts_with(before.puzzle().reading(before.side()).text())
-  expect chosen.picture.letters.count(letter => is_capital(letter)) <= before.puzzle().added_limit
+  expect chosen.picture().letters.count(letter => is_capital(letter)) <= before.puzzle().added_limit
   expect after.review(chosen.reading(before.side().other()), before.side().other()).score.stranded
     == 0
   for side in Side.all {
@@ -437,14 +438,14 @@ test "in every short solution, apostrophes stay with their words as the pictures
     for at in 0..=3 {
       var longer = copy puzzle
       _ = longer.insert(:picture, Place { gap: at }, :letter('a'))
-      check_apostrophes(puzzle.solution, longer.solution, :add_letter(at))
+      check_apostrophes(puzzle.solution(), longer.solution(), :add_letter(at))
     }
 
     for at in 0..3 {
       var shorter = copy puzzle
       shorter.erase(:picture, Place { gap: at })
-      check_apostrophes(puzzle.solution, shorter.solution, :erase_letter(at))
-      check_marks_stay(puzzle.solution, shorter.solution, at)
+      check_apostrophes(puzzle.solution(), shorter.solution(), :erase_letter(at))
+      check_marks_stay(puzzle.solution(), shorter.solution(), at)
     }
   }
 }

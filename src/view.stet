@@ -101,12 +101,12 @@ fn quit_dialog(edit editor: Editor, edit request: Request) {
 
 fn readings_panel(edit editor: Editor) {
   status = if editor.has_unsaved_changes() { " · unsaved" } else { "" }
-  ui.panel("Rebus {editor.puzzle().solution.printed_lengths()}{status}", padding: (1, 0), () => {
+  ui.panel("Rebus {editor.puzzle().solution().printed_lengths()}{status}", padding: (1, 0), () => {
     reading_line(edit editor, :solution)
     reading_line(edit editor, :picture)
 
-    solution = editor.review(editor.puzzle().solution, :solution)
-    picture = editor.review(editor.puzzle().picture, :picture)
+    solution = editor.review(editor.puzzle().solution(), :solution)
+    picture = editor.review(editor.puzzle().picture(), :picture)
     ui.canvas(height: :fixed(3), (edit frame) => {
       drawing.draw_strip(edit frame, editor.puzzle(), solution, picture, editor.cursor.gap)
     })
@@ -174,7 +174,7 @@ fn suggestions_panel(edit editor: Editor) {
       :continuations(puzzles) => continuation_list(edit editor, puzzles)
     }
 
-    if board.puzzle.solution.size() == 0 { ui.text(welcome, style: ui.theme().muted) }
+    if board.puzzle.solution().size() == 0 { ui.text(welcome, style: ui.theme().muted) }
     if board.count() > 0 and ui.is_pressed(:enter, help: "use") { editor.adopt_selected() }
   })
 }
@@ -196,7 +196,7 @@ const division_columns = [
 ]
 
 fn division_list(edit editor: Editor, divisions: [Reading]) {
-  if editor.puzzle().solution.size() == 0 { return }
+  if editor.puzzle().solution().size() == 0 { return }
   if divisions.is_empty() {
     return ui.text("You've pinned more added letters than the limit allows.", style: warning_style)
   }
