@@ -4,7 +4,7 @@ import extra/tui { Frame }
 import ./editor { Editor }
 import ./lexicon { WordLists }
 import ./puzzle { Puzzle }
-import ./view
+import ./session { run_pass }
 
 pub const up = "\x1b[A"
 pub const down = "\x1b[B"
@@ -39,7 +39,7 @@ fn short_lists() -> WordLists {
 
 pub fn Desk.press(edit self, keys: Str) -> Frame {
   @session.send_keys(keys)
-  @session.render((edit provider) => view.run_pass(edit @editor, edit provider, _ => {}))
+  @session.render((edit provider) => run_pass(edit @editor, edit provider, _ => {}))
 }
 
 pub fn screen_after(keys: Str) -> Text {

@@ -1,6 +1,4 @@
 // What the screen shows, and what each key does.
-import cores
-import io
 import extra/term_ui as ui
 import extra/tui { Style }
 import ./drawing
@@ -14,33 +12,11 @@ const label_width = 10
 const warning_style = Style { color: :red, bold: true }
 
 // What a key has asked for that needs a file.
-type Request = nothing | save | save_and_quit
+pub type Request = nothing | save | save_and_quit
 
-// Runs the view once. Any part of it can be slow, so all but saving is on a helper thread, where a
-// signal stops it at once. That leaves the editor as it was, and so does every later pass.
-pub fn run_pass(
-  edit editor: Editor,
-  edit provider: ui.ViewProvider,
-  save: fn(Puzzle) fails io.Error,
-) {
-  (changed, drawn, request) = cores.compute(() => {
-    var draft = copy editor, widgets = copy provider
-    asked = with ui.View = edit widgets { show(edit draft) }
-    (draft, widgets, asked)
-  }) else return
-
-  editor = changed
-  provider = drawn
-  match request {
-    :nothing => {}
-    :save => _ = try_save(edit editor, save)
-    :save_and_quit => if try_save(edit editor, save) {
-      with ui.View = edit provider { ui.quit() }
-    }
-  }
-}
-
-fn show(edit editor: Editor) -> Request {
+// Draws the screen and answers the keys. This runs on a helper thread, so it can only ask for a
+// save.
+pub fn show(edit editor: Editor) -> Request {
   var request = Request.nothing
   ui.intercept_keys(_ => {
     editor.notice.clear()
@@ -66,19 +42,6 @@ fn show(edit editor: Editor) -> Request {
   ui.key_help()
   if editor.is_confirming_quit { quit_dialog(edit editor, edit request) }
   request
-}
-
-// Tells the writer how it went, and returns whether the puzzle was saved.
-fn try_save(edit editor: Editor, save: fn(Puzzle) fails io.Error) -> Bool {
-  save(editor.puzzle()) catch e {
-    editor.mark_save_failed()
-    editor.notice = "Not saved: {e}. If you quit, the puzzle will be printed."
-    return false
-  }
-
-  editor.mark_saved()
-  editor.notice = "Saved."
-  true
 }
 
 fn quit_dialog(edit editor: Editor, edit request: Request) {
