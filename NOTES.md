@@ -14,7 +14,7 @@
 11. Erasing a word from one reading never takes a mark from another word.
 12. A saved puzzle opens as I left it, and so does a rescue file.
 13. Saving never writes over somebody else's changes, and rescuing never replaces or changes a file that's already there.
-14. Once the editor has ended, work that couldn't be saved is in a rescue file, if one could be written. If the terminal closed or a signal stopped it, that goes for all that I'd seen of my puzzle, however busy the editor was.
+14. Once the editor has ended, work that couldn't be saved is in a rescue file, if one could be written. So when the terminal closes or a signal stops the editor, however busy it is, what I've seen of my puzzle is saved or rescued.
 
 ## Other rules
 Typing
