@@ -73,7 +73,7 @@ pub fn Drifts.note_erased_letter(edit self, at: Size) { @move(word => after_remo
 pub fn Drifts.note_mark(edit self, reading: Reading, place: Place) {
   @all.retain(drift => {
     is_split = drift.word.start < place.gap < drift.word.end
-    is_its_apostrophe = place.gap == drift.word.end and reading.is_final_apostrophe(place)
+    is_its_apostrophe = place.gap == drift.word.end and reading.is_own_apostrophe(place)
     not is_split and not is_its_apostrophe
   })
 }

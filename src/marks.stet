@@ -134,8 +134,9 @@ pub fn Punctuation.without_apostrophes(self, span: Span) -> List<Mark> {
   left
 }
 
-// Whether the mark that follows this place is the final apostrophe of the word before it.
-pub fn Reading.is_final_apostrophe(self, place: Place) -> Bool {
+// Whether the mark that follows this place is the final apostrophe of the word before it, and not a
+// closing quote that looks like one.
+pub fn Reading.is_own_apostrophe(self, place: Place) -> Bool {
   place.offset == 0
     and @has_final_apostrophe(place.gap)
     and not Punctuation.of(self).is_quote_after(place.gap)
