@@ -35,14 +35,14 @@ pub spec fn Reading.begins_as_sentence(self) -> Bool {
 }
 
 // Puts other marks in a gap, without making or removing a break.
-pub fn Reading.write_gap(edit self, at: Size, take gap: List<Mark>) {
+pub fn Reading.write_gap(edit self, at: Size, gap: [Mark]) {
   proved require at < @gaps.size and gap.is_empty() == @gaps[at].is_empty()
   claim @letters == old @letters and @pins == old @pins
   claim every index, marks in @gaps {
-    marks == if index == at { old gap } else { (old @gaps)[index] }
+    marks == if index == at { gap } else { (old @gaps)[index] }
   }
 
-  @gaps[at] = gap
+  if @gaps[at] != gap { @gaps[at] = gap }
 }
 
 // Makes these letters into one word that starts at `start`, and is followed by `gap`.

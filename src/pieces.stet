@@ -121,7 +121,7 @@ fn words_at(start: Size, speller: Speller) -> List<Piece> {
 
     span = Span { start, end }
     if not speller.is_listed(span) { continue }
-    for spelling in take speller.spellings_of(span) {
+    for spelling in take speller.listed_spellings(span) {
       pieces.push(Piece { end, kind: :listed(spelling) })
     }
   }

@@ -7,7 +7,7 @@ import ./alphabet {
   Letter, Mark, has_accent, in_case_of, initial, is_apostrophe, is_capital, plain,
 }
 import ./drifts { Drifts }
-import ./lexicon { Lexicon }
+import ./lexicon { Lexicon, Word }
 import ./puzzle { Side }
 import ./ranking { capitals }
 import ./reading {
@@ -51,20 +51,35 @@ pub fn Speller.new(reading: Reading, drifts: Drifts, lexicon: Lexicon) -> Spelle
   Speller { reading, lexicon, drifts, letters, punctuation: Punctuation.of(reading) }
 }
 
-pub fn Speller.is_listed(self, span: Span) -> Bool {
-  claim result == @lexicon.knows(@reading.plain_letters(), span.start, span.end)
+fn Speller.is_own(self, word: Span) -> Bool { @drifts.is_own_word(@reading, word) }
 
-  @lexicon.find(@letters, span) is not none
+pub fn Speller.is_listed(self, word: Span) -> Bool {
+  claim result == @lexicon.knows(@reading.plain_letters(), word.start, word.end)
+
+  @lexicon.find(@letters, word) is not none
 }
 
-// Returns each way that these unpinned letters are offered as a word. There's only a second if
-// they're listed both with and without a final apostrophe.
-pub fn Speller.spellings_of(self, span: Span) -> List<Spelling> {
-  require span.start < span.end <= @reading.letters.size
-  claim result.size > 0
-  claim every spelling in result { spelling.fits(span.start, span.end, @reading) }
+// Returns each way that these unpinned letters are offered as a listed word. There's only a second
+// if they're listed both with and without a final apostrophe.
+pub fn Speller.listed_spellings(self, word: Span) -> List<Spelling> {
+  require word.start < word.end <= @reading.letters.size
+  claim (result.size > 0) == @lexicon.knows(@reading.plain_letters(), word.start, word.end)
+  claim every spelling in result { spelling.fits(word.start, word.end, @reading) }
 
-  if @drifts.is_own_word(@reading, span) { @own_spellings(span) } else { @new_spellings(span) }
+  listed = @lexicon.find(@letters, word) else return []
+  if @is_own(word) { @own_spellings(word, listed) } else { @new_spellings(word, listed) }
+}
+
+// Letters that make no listed word stay as they are if they're her own word, and otherwise are
+// bare.
+pub fn Speller.leftover_spelling(self, word: Span) -> Spelling {
+  require word.start < word.end <= @reading.letters.size
+  claim result.fits(word.start, word.end, @reading)
+
+  letters = @reading.letters[word.start..word.end]
+  if @is_own(word) { return Spelling { letters, marks: @reading.gaps[word.end] } }
+  bare = letters.map(letter => alphabet.bare_small(letter))
+  Spelling { letters: bare, marks: @after_new_word(word, :whole) }
 }
 
 // A pinned word isn't given an apostrophe. But if it's an elision already, it runs into the next.
@@ -75,22 +90,22 @@ pub fn Speller.after_pinned_word(self, pin: Span) -> List<Mark> {
   closed_up(@reading.gaps[pin.end], @required_ending(pin))
 }
 
-// Her own way comes first, and keeps all of its marks.
-fn Speller.own_spellings(self, word: Span) -> List<Spelling> {
-  letters = @own_letters(word)
+// Her own way comes first, and keeps all of its marks. `listed` is the first listed spelling that
+// can stand there.
+fn Speller.own_spellings(self, word: Span, listed: Word) -> List<Spelling> {
+  letters = @own_letters(word, listed)
   required = @required_ending(word)
   marks = closed_up(with_apostrophe(@reading.gaps[word.end], required), required)
   hers = Spelling { letters, marks }
 
-  ending = @traded_ending(word) else return [hers]
+  ending = @traded_ending(word, listed) else return [hers]
   [hers, Spelling { letters, marks: @after_new_word(word, ending) }]
 }
 
 // She's given the listed accents if she has none, and the listed capitals beside her own, but only
 // if no listed spelling does without them.
-fn Speller.own_letters(self, word: Span) -> List<Letter> {
+fn Speller.own_letters(self, word: Span, listed: Word) -> List<Letter> {
   var own = copy @reading.letters[word.start..word.end]
-  listed = @lexicon.find(@letters, word) else return own
   if not own.any(letter => has_accent(letter))
       and not @lexicon.has_unaccented(@letters[word.start..word.end]) {
     own = List.filled_by(own.size, at => in_case_of(listed.letters[at], own[at]))
@@ -114,23 +129,17 @@ fn Speller.required_ending(self, word: Span) -> Ending {
 
 // If her word is listed both ways, it can trade a lone space before the next word for an
 // apostrophe, or the reverse. Returns the ending that it then has.
-fn Speller.traded_ending(self, word: Span) -> Ending? {
+fn Speller.traded_ending(self, word: Span, listed: Word) -> Ending? {
   if not @reading.has_break(word.end) { return none }
   [mark] = @reading.gaps[word.end] else return none
-  first = try @lexicon.find(@letters, word)
-  other = try @lexicon.find_other(@letters, word, first.ending)
+  other = try @lexicon.find_other(@letters, word, listed.ending)
   if is_apostrophe(mark) { return :whole }
   if mark != ' ' { return none }
-  if first.ending is :whole { other.ending } else { first.ending }
+  if listed.ending is :whole { other.ending } else { listed.ending }
 }
 
-// The first listed spelling that can stand there comes first. Unlisted letters are left bare.
-fn Speller.new_spellings(self, word: Span) -> List<Spelling> {
-  listed = @lexicon.find(@letters, word) else {
-    bare = @reading.letters[word.start..word.end].map(letter => alphabet.bare_small(letter))
-    return [Spelling { letters: bare, marks: @after_new_word(word, :whole) }]
-  }
-
+// The way that's listed first comes first.
+fn Speller.new_spellings(self, word: Span, listed: Word) -> List<Spelling> {
   first = Spelling { letters: listed.letters, marks: @after_new_word(word, listed.ending) }
   other = @lexicon.find_other(@letters, word, listed.ending) else return [first]
   second = Spelling { letters: other.letters, marks: @after_new_word(word, other.ending) }

@@ -121,7 +121,7 @@ fn follow(
       spelling = if piece.kind is :listed(listed) {
         listed
       } else {
-        speller.spellings_of(Span { start, end: piece.end })[0]
+        speller.leftover_spelling(Span { start, end: piece.end })
       }
 
       is_added = routes.is_added(piece, start, spare)
